@@ -1,0 +1,1 @@
+# files: legacy/sleeve_calculator.py
