@@ -1,0 +1,69 @@
+// Counts that can be knitted. All shaping starts from a Sleeve, and only this module can make one.
+//
+// A sleeve is knitted flat, from the cuff up. Odd rows are right-side rows, and an increase row
+// adds a pair of stitches, one at each end.
+import ./calculator { Counts }
+
+// An increase row has an edge stitch at each end, and needs a stitch between its two increases.
+const fewest_stitches = 3
+
+pub type Sleeve { pub readonly cast_on: Int, pub readonly top: Int, pub readonly rows: Int }
+  claim 3 <= @cast_on <= @top and (@top - @cast_on) % 2 == 0
+  claim @rows > 0 and @rows % 2 == 0
+  // There's a right-side row for each pair.
+  claim (@top - @cast_on) / 2 <= @rows / 2
+
+pub type Unknittable =
+  | cuff_too_narrow(cast_on: Int)
+  | narrows(cast_on: Int, top: Int)
+  | unpaired(added: Int)
+  | too_few_rows(pairs: Int, rows: Int)
+  | no_rows
+  | odd_rows(rows: Int)
+
+pub fn Sleeve.new(counts: Counts) -> Sleeve {
+  spec added = counts.top - counts.cast_on
+  spec widens_in_pairs = counts.cast_on >= 3 and added >= 0 and added % 2 == 0
+  spec has_whole_rows = counts.rows > 0 and counts.rows % 2 == 0
+  claim succeeds == (widens_in_pairs and has_whole_rows and added <= counts.rows)
+  claim if widens_in_pairs and has_whole_rows and added > counts.rows {
+    fails Unknittable.too_few_rows(_, _)
+  }
+
+  claim if succeeds {
+    result.cast_on == counts.cast_on and result.top == counts.top and result.rows == counts.rows
+  }
+
+  Counts { cast_on, top, rows } = counts
+  if cast_on < fewest_stitches { fail Unknittable.cuff_too_narrow(cast_on) }
+  if top < cast_on { fail Unknittable.narrows(cast_on, top) }
+  if (top - cast_on) % 2 != 0 { fail Unknittable.unpaired(top - cast_on) }
+  if rows % 2 != 0 { fail Unknittable.odd_rows(rows) }
+
+  pairs = (top - cast_on) / 2
+  if pairs > rows / 2 { fail Unknittable.too_few_rows(pairs, rows) }
+  if rows == 0 { fail Unknittable.no_rows }
+  Sleeve { cast_on, top, rows }
+}
+
+// The number of increase rows.
+pub fn Sleeve.pairs(self) -> Int { (@top - @cast_on) / 2 }
+
+pub fn Sleeve.right_side_rows(self) -> Int { @rows / 2 }
+
+pub Unknittable is Shown {
+  fn text(self) -> Text {
+    match self {
+      :cuff_too_narrow(cast_on) =>
+        "the cuff is too narrow: it needs at least {fewest_stitches} stitches, and has {cast_on}"
+      :narrows(cast_on, top) =>
+        "the upper arm ({top} sts) is narrower than the cuff ({cast_on} sts)"
+      :unpaired(added) => "the stitches to add ({added}) don't come in pairs"
+      :too_few_rows(pairs, rows) =>
+        "too few rows: adding {2 * pairs} stitches in pairs on right-side rows takes "
+          + "{2 * pairs} rows, and this size has {rows}"
+      :no_rows => "the sleeve is too short to have any rows"
+      :odd_rows(rows) => "the rows ({rows}) don't end with a wrong-side row"
+    }
+  }
+}
