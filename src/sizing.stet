@@ -1,0 +1,68 @@
+// Asks the old calculator for a size's counts, and checks them before anything relies on them.
+import ./calculator { Counts, OldCalculator }
+import ./measurements { Gauge, Measure, Measurements, Number }
+import ./sleeve { Sleeve }
+
+pub type SizingError = too_large | calculator_failed(message: Text) | miscounted(Counts)
+
+pub fn size_sleeve(gauge: Gauge, measurements: Measurements) -> Sleeve {
+  // Whatever Python answers, each count is within one of its measurement at this gauge.
+  claim if succeeds {
+    is_within_one(result.cast_on, measurements.cuff, gauge.stitches, gauge.over)
+      and is_within_one(result.top, measurements.upper_arm, gauge.stitches, gauge.over)
+      and is_within_one(result.rows, measurements.length, gauge.rows, gauge.over)
+  }
+
+  // These come first, so that Python is never asked for a count that's too large to return.
+  cast_on = allowed_counts(measurements.cuff, gauge.stitches, gauge.over)
+  top = allowed_counts(measurements.upper_arm, gauge.stitches, gauge.over)
+  rows = allowed_counts(measurements.length, gauge.rows, gauge.over)
+
+  counts = OldCalculator.size_sleeve(gauge, measurements) catch e {
+    fail SizingError.calculator_failed(e.message)
+  }
+
+  if not (cast_on.has(counts.cast_on) and top.has(counts.top) and rows.has(counts.rows)) {
+    fail SizingError.miscounted(counts)
+  }
+
+  Sleeve(counts)
+}
+
+// Says that count - 1 <= length * swatch_count / over <= count + 1, with no rounding. A Number has
+// 10,000 units to the whole.
+spec fn is_within_one(count: Int, length: Measure, swatch_count: Measure, over: Measure) -> Bool {
+  per_count = over.units * 10_000
+  (count - 1) * per_count <= length.units * swatch_count.units <= (count + 1) * per_count
+}
+
+data Allowed { fewest: Int, most: Int }
+
+fn Allowed.has(self, count: Int) -> Bool { @fewest <= count <= @most }
+
+// Rounding to a pair of stitches or rows moves a count by as much as one, and no further.
+fn allowed_counts(length: Measure, swatch_count: Measure, over: Measure) -> Allowed {
+  claim if succeeds {
+    every count: Int {
+      result.has(count) == is_within_one(count, length, swatch_count, over)
+    }
+  }
+
+  exact = i128(length.units) * swatch_count.units
+  per_count = i128(over.units) * 10_000
+  fewest = Int.of((exact + per_count - 1) / per_count - 1) else fail SizingError.too_large
+  most = Int.of(exact / per_count + 1) else fail SizingError.too_large
+  Allowed { fewest, most }
+}
+
+pub SizingError is Shown {
+  fn text(self) -> Text {
+    match self {
+      :too_large => "the measurements are too large to count at this gauge"
+      :calculator_failed(message) => "the old calculator failed: {message}"
+      :miscounted(counts) =>
+        "the old calculator's counts ({counts.cast_on} to {counts.top} sts over {counts.rows} "
+          + "rows) don't fit the measurements"
+    }
+  }
+}
