@@ -1,0 +1,99 @@
+// Spreads a sleeve's increases evenly, in whole-number steps that carry the remainder forward.
+import ./sleeve { Sleeve }
+
+// Returns one interval for each increase row: the rows from it up to the next increase row, or to
+// the end of the sleeve. The first increase is on row 1.
+pub fn intervals(sleeve: Sleeve) -> List<Int> {
+  spec wanted = (sleeve.top - sleeve.cast_on) / 2
+  claim result.size == wanted
+  claim if wanted > 0 { result.sum() == sleeve.rows }
+
+  // Row 1 is a right-side row, so even intervals keep every increase on that side.
+  claim every interval in result { interval >= 2 and interval % 2 == 0 }
+
+  // No interval is more than one right-side row longer than another.
+  claim every a in result {
+    every b in result { a - b <= 2 }
+  }
+
+  // Nor do the short ones gather anywhere: each increase is less than two rows from its exact
+  // place.
+  claim every done in 0..result.size {
+    0 <= done * sleeve.rows - result[..done].sum() * wanted < 2 * wanted
+  }
+
+  pairs = sleeve.pairs()
+  if pairs == 0 { return [] }
+
+  step = sleeve.right_side_rows() / pairs
+  remainder = sleeve.right_side_rows() % pairs
+  var spread = List<Int>(), carry = 0
+  for done in 0..pairs {
+    invariant spread.size == done and 0 <= carry < pairs
+    invariant spread.sum() * pairs + 2 * carry == done * sleeve.rows
+    invariant every interval in spread { interval == 2 * step or interval == 2 * step + 2 }
+    invariant every earlier in 0..done {
+      0 <= earlier * sleeve.rows - spread[..earlier].sum() * pairs < 2 * pairs
+    }
+
+    carry += remainder
+    if carry >= pairs {
+      carry -= pairs
+      spread.push(2 * (step + 1))
+    } else {
+      spread.push(2 * step)
+    }
+  }
+
+  prove (sleeve.rows - spread.sum()) * pairs == 2 * carry
+  prove spread.sum() % 2 == 0
+  prove 0 <= sleeve.rows - spread.sum() < 2
+  spread
+}
+
+// Returns the stitches on the needle after each row. Item 0 is the cast-on.
+pub fn stitch_counts(sleeve: Sleeve) -> List<Int> {
+  claim result.size == sleeve.rows + 1
+  claim result[0] == sleeve.cast_on and result[sleeve.rows] == sleeve.top
+  claim every row in 1..result.size {
+    result[row] == result[row - 1] or (row % 2 == 1 and result[row] == result[row - 1] + 2)
+  }
+
+  claim every row in 0..result.size {
+    if row % 2 == 0 { follows_taper(sleeve, row, result[row]) }
+  }
+
+  var counts: List<Int> = [sleeve.cast_on], stitches = sleeve.cast_on
+  spread = intervals(sleeve)
+  if spread.is_empty() { counts.grow_by(sleeve.rows, stitches) }
+  for done, interval in spread {
+    invariant stitches == sleeve.cast_on + 2 * done
+    invariant if not spread.is_empty() { counts.size == spread[..done].sum() + 1 }
+    invariant counts.size % 2 == 1 and counts[0] == sleeve.cast_on
+    invariant counts[counts.size - 1] == stitches
+    invariant every row in 1..counts.size {
+      counts[row] == counts[row - 1] or (row % 2 == 1 and counts[row] == counts[row - 1] + 2)
+    }
+
+    invariant every row in 0..counts.size {
+      if row % 2 == 0 { follows_taper(sleeve, row, counts[row]) }
+    }
+
+    spec worked = counts.size - 1
+    prove worked + interval == spread[..done + 1].sum()
+    prove (worked + interval) * spread.size <= (done + 1) * sleeve.rows
+    prove done * sleeve.rows < (worked + 2) * spread.size
+    stitches += 2
+    prove every row in worked + 2..=worked + interval { follows_taper(sleeve, row, stitches) }
+    counts.grow_by(interval, stitches)
+  }
+
+  counts
+}
+
+// Says that the sleeve is as wide after this row as a perfectly straight taper from the cuff to the
+// top would be, and less than a pair of stitches wider.
+spec fn follows_taper(sleeve: Sleeve, row: Int, stitches: Int) -> Bool {
+  excess = (stitches - sleeve.cast_on) * sleeve.rows - (sleeve.top - sleeve.cast_on) * row
+  0 <= excess < 2 * sleeve.rows
+}

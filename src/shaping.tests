@@ -1,0 +1,30 @@
+import ./calculator { Counts }
+
+fn sleeve(pairs: Int, rows: Int) -> Sleeve {
+  Sleeve(Counts { cast_on: 40, top: 40 + 2 * pairs, rows })
+}
+
+test "the spare rows are shared out along the arm" {
+  expect intervals(sleeve(6, 30)) == [4, 6, 4, 6, 4, 6]
+  expect intervals(sleeve(7, 48)) == [6, 6, 8, 6, 8, 6, 8]
+}
+
+test "increases that divide evenly have one interval" {
+  expect intervals(sleeve(4, 24)) == [6, 6, 6, 6]
+  expect intervals(sleeve(3, 6)) == [2, 2, 2]
+  expect intervals(sleeve(1, 10)) == [10]
+}
+
+test "stitches are counted row by row" {
+  expect stitch_counts(sleeve(2, 6)) == [40, 42, 42, 44, 44, 44, 44]
+  expect stitch_counts(sleeve(0, 2)) == [40, 40, 40]
+}
+
+test "every small sleeve stays within a pair of stitches above a perfect taper" {
+  for rows in 2..=120 by 2 {
+    for pairs in 0..=rows / 2 {
+      counts = stitch_counts(sleeve(pairs, rows))
+      for row in 0..=rows by 2 { expect counts[row] == 40 + 2 * (row * pairs).ceil_div(rows) }
+    }
+  }
+}
