@@ -1,0 +1,38 @@
+// Puts a sleeve's shaping into a knitter's words.
+import ./sleeve { Sleeve }
+import ./steps { Repeat, steps }
+
+// A pattern says this once, above all of its sizes.
+pub const key = """
+  Work flat, from the cuff up. Odd rows are right-side (RS) rows, and even rows are wrong-side (WS).
+  Inc row (RS): K1, M1L, work to the last st, M1R, k1. (2 sts added)
+  Straight rows: Work in pattern, with no increases.
+  [...] 3 times: Work what's in the brackets 3 times in all.
+
+  """
+
+pub fn write(sleeve: Sleeve) -> Text {
+  var text = "Cast on {sleeve.cast_on} sts and work the cuff, ending with a WS row.\n"
+  if sleeve.pairs() == 0 {
+    text.add(line(1, sleeve.rows, straight(sleeve.rows), sleeve.cast_on))
+  }
+
+  for step in steps(sleeve) {
+    text.add(line(step.first_row, step.last_row, words_for(step.repeat), step.stitches))
+  }
+
+  text + "You have {sleeve.top} sts at the underarm, {sleeve.rows} rows above the cuff.\n"
+}
+
+fn line(first_row: Int, last_row: Int, work: Str, stitches: Int) -> Text {
+  "Rows {first_row}-{last_row}: {work}. ({stitches} sts)\n"
+}
+
+fn words_for(repeat: Repeat) -> Text {
+  once = repeat.intervals.map(interval => "Inc row, {straight(interval - 1)}").join(", ")
+  if repeat.times == 1 { once } else { "[{once}] {repeat.times} times" }
+}
+
+fn straight(rows: Int) -> Text {
+  if rows == 1 { "1 row straight" } else { "{rows} rows straight" }
+}
