@@ -1,4 +1,3 @@
-import glue
 import ./sleeve { Unknittable }
 
 const worsted = Gauge { stitches: 20, rows: 28, over: 10 }
