@@ -1,4 +1,4 @@
-// sleeves --stitches N --rows N --over LENGTH CHART
+// sleeves --stitches N --rows N --over LENGTH [--compare] CHART
 //
 // Prints the sleeve shaping for every size in a chart.
 import cli
@@ -15,6 +15,7 @@ data Options {
   stitches: Measure,  // the stitches across your gauge square
   rows: Measure,      // the rows up your gauge square
   over: Measure,      // the side of that square, such as 10 for cm or 4 for inches
+  compare: Bool,      // also show the old and new stitch counts, row by row
 }
 
 Options is cli.Cli { chart as "CHART", over as "--over LENGTH" }
@@ -34,7 +35,7 @@ fn main() -> u8 {
   sizes = size_chart.read(chart) catch e { return report(bad_input, e.message) }
 
   gauge = Gauge { stitches: options.stitches, rows: options.rows, over: options.over }
-  written = pattern.write(gauge, sizes)
+  written = pattern.write(gauge, sizes, with_comparison: options.compare)
   io.with_stdout(add => add(written.text)) catch e {
     return report(output_lost, "the output is incomplete: {e}")
   }

@@ -74,3 +74,37 @@ test "every part of the gauge has to be given, and above 0" with scenarios {
     }
   })
 }
+
+test "--compare shows both counts for each size that has instructions" with scenarios {
+  with_chart("Doll,5,9,4.3\nShort,22,34,8\n", () => {
+    result = run_command("{worsted} --compare chart.csv")
+    expect result.exit_code == 1
+    expect result.stdout == instructions.key + """
+
+      Size Doll
+      Cast on 10 sts and work the cuff, ending with a WS row.
+      Rows 1-12: [Inc row, 1 row straight, Inc row, 3 rows straight] 2 times. (18 sts)
+      You have 18 sts at the underarm, 12 rows above the cuff.
+
+        Row  Side  Old  New
+      Start         10   10
+          1  RS     12   12
+          2  WS     12   12
+          3  RS     14   14
+          4  WS     14   14
+          5  RS     16   14  *
+          6  WS     16   14  *
+          7  RS     16   16
+          8  WS     16   16
+          9  RS     18   18
+         10  WS     18   18
+         11  RS     18   18
+         12  WS     18   18
+      Old and new differ on 2 of 12 rows, marked *.
+
+      Size Short
+      No instructions: too few rows: adding 24 stitches in pairs on right-side rows takes 24 rows, and this size has 22.
+
+      """
+  })
+}

@@ -1,0 +1,85 @@
+// Sets the old calculator's stitch counts beside the new ones.
+import unicode
+import ./calculator { Counts, OldCalculator }
+import ./shaping
+import ./sleeve { Sleeve }
+
+// The stitches on the needle after each row. Item 0 is the cast-on.
+pub type Comparison { old_counts: List<Int>, new_counts: List<Int> }
+  claim @old_counts.size == @new_counts.size
+
+pub type Disagreement =
+  | calculator_failed(message: Text)
+  | different_rows
+  | different_ends
+  | different_though_even
+
+// Python can't be proved to agree with the new shaping, so this checks that it does.
+pub fn compare(sleeve: Sleeve) -> Comparison {
+  claim if succeeds {
+    result.new_counts == shaping.stitch_counts(sleeve)
+      and result.old_counts[0] == sleeve.cast_on
+      and result.old_counts[sleeve.rows] == sleeve.top
+  }
+
+  claim if succeeds and sleeve.top > sleeve.cast_on {
+    if sleeve.rows % (sleeve.top - sleeve.cast_on) == 0 { result.old_counts == result.new_counts }
+  }
+
+  counts = Counts { cast_on: sleeve.cast_on, top: sleeve.top, rows: sleeve.rows }
+  old_counts = OldCalculator.stitch_counts(counts) catch e {
+    fail Disagreement.calculator_failed(e.message)
+  }
+
+  new_counts = shaping.stitch_counts(sleeve)
+  if old_counts.size != new_counts.size { fail Disagreement.different_rows }
+  if old_counts.first() != new_counts.first() or old_counts.last() != new_counts.last() {
+    fail Disagreement.different_ends
+  }
+
+  if divides_evenly(sleeve) and old_counts != new_counts { fail Disagreement.different_though_even }
+  Comparison { old_counts, new_counts }
+}
+
+// Says whether every increase can have the same number of right-side rows to itself.
+fn divides_evenly(sleeve: Sleeve) -> Bool {
+  sleeve.pairs() == 0 or sleeve.right_side_rows() % sleeve.pairs() == 0
+}
+
+pub fn Comparison.side_by_side(self) -> Text {
+  var lines: List<List<Text>> = [["Row", "Side", "Old", "New"]], differing = 0
+  for row, old_count in @old_counts {
+    new_count = @new_counts[row]
+    var cells = label(row) + ["{old_count}", "{new_count}"]
+    if old_count != new_count {
+      cells.push("*")
+      differing += 1
+    }
+
+    lines.push(cells)
+  }
+
+  verdict = if differing == 0 {
+    "Old and new match on every row."
+  } else {
+    "Old and new differ on {differing} of {@new_counts.size - 1} rows, marked *."
+  }
+
+  "{unicode.format_table(lines, [:right, :left, :right, :right])}{verdict}\n"
+}
+
+fn label(row: Int) -> List<Text> {
+  if row == 0 { return ["Start", ""] }
+  ["{row}", if row % 2 == 1 { "RS" } else { "WS" }]
+}
+
+pub Disagreement is Shown {
+  fn text(self) -> Text {
+    match self {
+      :calculator_failed(message) => "the old calculator failed: {message}"
+      :different_rows => "the old shaping has a different number of rows"
+      :different_ends => "the old shaping starts or finishes on a different count"
+      :different_though_even => "the old shaping differs, though the increases divide evenly"
+    }
+  }
+}

@@ -1,0 +1,48 @@
+fn sleeve(pairs: Int, rows: Int) -> Sleeve {
+  Sleeve(Counts { cast_on: 40, top: 40 + 2 * pairs, rows })
+}
+
+test "the real Python module agrees on every sleeve of up to 200 rows" {
+  for rows in 2..=200 by 2 {
+    for pairs in 0..=rows / 2 {
+      Comparison { old_counts, new_counts } = compare(sleeve(pairs, rows))
+      expect old_counts[0] == 40 and new_counts[0] == 40
+      expect old_counts[rows] == 40 + 2 * pairs and new_counts[rows] == 40 + 2 * pairs
+      if pairs == 0 or rows % (2 * pairs) == 0 { expect old_counts == new_counts }
+
+      for row in 1..=rows {
+        added = old_counts[row] - old_counts[row - 1]
+        expect added == 0 or (added == 2 and row % 2 == 1)
+      }
+    }
+  }
+}
+
+test "and on longer ones that divide evenly" (pairs: u8, spare_rows: u8) {
+  compared = compare(sleeve(Int(pairs) + 1, 2 * (Int(pairs) + 1) * (Int(spare_rows) + 1)))
+  expect compared.old_counts == compared.new_counts
+}
+
+fn compare_with_old(take old_counts: List<Int>) -> Comparison {
+  OldCalculator.stitch_counts.answer_next(old_counts)
+  compare(sleeve(1, 4))
+}
+
+test "an old shaping that breaks the agreement is reported" {
+  expect compare_with_old([]) fails :different_rows
+  expect compare_with_old([40, 42, 42, 42]) fails :different_rows
+  expect compare_with_old([38, 42, 42, 42, 42]) fails :different_ends
+  expect compare_with_old([40, 42, 42, 44, 44]) fails :different_ends
+  expect compare_with_old([40, 40, 40, 42, 42]) fails :different_though_even
+}
+
+test "counts that match are shown with no marks" {
+  expect compare(sleeve(1, 2)).side_by_side() == """
+      Row  Side  Old  New
+    Start         40   40
+        1  RS     42   42
+        2  WS     42   42
+    Old and new match on every row.
+
+    """
+}

@@ -1,0 +1,58 @@
+import ./calculator { Counts, OldCalculator }
+import ./knitter { knit }
+import ./measurements { Measure, Measurements, Number }
+
+const worsted = Gauge { stitches: 20, rows: 28, over: 10 }
+
+const medium = SleeveSize {
+  name: "M",
+  measurements: Measurements { cuff: 22, upper_arm: 34, length: 40 },
+}
+
+test "wrong counts from Python withhold the instructions" {
+  OldCalculator.size_sleeve.answer_next(Counts { cast_on: 44, top: 88, rows: 112 })
+  message = "No instructions: the old calculator's counts (44 to 88 sts over 112 rows) don't fit "
+    + "the measurements."
+  expect write(worsted, [medium], with_comparison: true)
+    == Pattern { text: "{instructions.key}\nSize M\n{message}\n", problems: ["size M: {message}"] }
+}
+
+test "a wrong old shaping withholds only the comparison" {
+  plain = write(worsted, [medium], with_comparison: false)
+  OldCalculator.stitch_counts.answer_next([44, 68])
+  message = "No comparison: the old shaping has a different number of rows."
+  expect write(worsted, [medium], with_comparison: true)
+    == Pattern { text: "{plain.text}\n{message}\n", problems: ["size M: {message}"] }
+}
+
+fn half_centimeters(count: Int) -> Measure { Number.units(count * 5_000) }
+
+// At this gauge, half a centimeter is one stitch or one row.
+test "the printed words and table describe one sleeve" (cuff: u8, pairs: u8, half_rows: u8) {
+  cast_on = Int(cuff) + 3
+  top = cast_on + 2 * Int(pairs)
+  rows = 2 * (Int(half_rows) + 1)
+  measurements = Measurements {
+    cuff: half_centimeters(cast_on),
+    upper_arm: half_centimeters(top),
+    length: half_centimeters(rows),
+  }
+
+  gauge = Gauge { stitches: 20, rows: 20, over: 10 }
+  pattern = write(gauge, [SleeveSize { name: "M", measurements }], with_comparison: true)
+  parts = pattern.text.split_text("\n\n").list()
+  words = parts[1].trim_prefix("Size M\n")
+  if top - cast_on > rows {
+    expect words.starts_with("No instructions: too few rows") and words.lines().size == 1
+    expect parts.size == 2 and pattern.problems.size == 1
+    return
+  }
+
+  knitted = knit(words)
+  expect (knitted[0], knitted.last(), knitted.size - 1) == (cast_on, top, rows)
+  expect pattern.problems.is_empty()
+  table_lines = parts[2].lines()
+  for row, stitches in knitted {
+    expect table_lines[row + 1].trim_suffix("*").words().last() == "{stitches}"
+  }
+}
