@@ -37,3 +37,14 @@ expect_text err 'no such file or folder'
 
 expect_exit 0 "$PROGRAM" --help
 expect_text out usage
+
+# Nothing limits a chart's size, so try one far beyond any garment: 1,000 sizes and a 1 km sleeve.
+{
+  echo 'size,cuff,upper_arm,length'
+  seq 1000 | sed 's/$/,22,34,43/'
+  echo 'Long,20,30001,100000'
+} > large.csv
+expect_exit 0 "$PROGRAM" $gauge --compare large.csv
+expect_text out 'You have 60002 sts at the underarm, 280000 rows above the cuff.'
+expect_text out '280000  WS    60002  60002'
+test "$(grep -c '^Old and new' out)" = 1001
