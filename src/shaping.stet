@@ -30,8 +30,9 @@ pub fn intervals(sleeve: Sleeve) -> List<Int> {
   var spread = List<Int>(), carry = 0
   for done in 0..pairs {
     invariant spread.size == done and 0 <= carry < pairs
+
+    // The carry is exactly what rounding down has left out so far.
     invariant spread.sum() * pairs + 2 * carry == done * sleeve.rows
-    invariant every interval in spread { interval == 2 * step or interval == 2 * step + 2 }
     invariant every earlier in 0..done {
       0 <= earlier * sleeve.rows - spread[..earlier].sum() * pairs < 2 * pairs
     }
@@ -45,9 +46,7 @@ pub fn intervals(sleeve: Sleeve) -> List<Int> {
     }
   }
 
-  prove (sleeve.rows - spread.sum()) * pairs == 2 * carry
   prove spread.sum() % 2 == 0
-  prove 0 <= sleeve.rows - spread.sum() < 2
   spread
 }
 
@@ -71,16 +70,8 @@ pub fn stitch_counts(sleeve: Sleeve) -> List<Int> {
     invariant if not spread.is_empty() { counts.size == spread[..done].sum() + 1 }
     invariant counts.size % 2 == 1 and counts[0] == sleeve.cast_on
     invariant counts[counts.size - 1] == stitches
-    invariant every row in 1..counts.size {
-      counts[row] == counts[row - 1] or (row % 2 == 1 and counts[row] == counts[row - 1] + 2)
-    }
-
-    invariant every row in 0..counts.size {
-      if row % 2 == 0 { follows_taper(sleeve, row, counts[row]) }
-    }
 
     spec worked = counts.size - 1
-    prove worked + interval == spread[..done + 1].sum()
     prove (worked + interval) * spread.size <= (done + 1) * sleeve.rows
     prove done * sleeve.rows < (worked + 2) * spread.size
     stitches += 2

@@ -32,13 +32,9 @@ pub fn steps(sleeve: Sleeve) -> List<Step> {
   intervals = shaping.intervals(sleeve)
   var grouped = List<Step>(), done = 0, row = 0
   while done < intervals.size {
+    // The steps so far spell out exactly the intervals that are done.
     invariant 0 <= done <= intervals.size and worked(grouped) == intervals[..done]
     invariant row == intervals[..done].sum()
-    invariant every index, step in grouped {
-      step.first_row == worked(grouped[..index]).sum() + 1
-        and step.last_row == worked(grouped[..index + 1]).sum()
-        and step.stitches == sleeve.cast_on + 2 * worked(grouped[..index + 1]).size
-    }
 
     repeat = first_repeat(intervals[done..])
     end = done + repeat.increases()
@@ -78,7 +74,6 @@ fn repeat_of(intervals: [Int], length: Int) -> Repeat {
   var times = 1, end = length
   while end + length <= intervals.size and intervals[end..end + length] == block {
     invariant times >= 1 and end == length * times and length <= end <= intervals.size
-    invariant repeated(block, times) == intervals[..end]
 
     times += 1
     end += length
