@@ -19,3 +19,20 @@
 5. If a size has too few rows for its increases, I'm told so, and get no instructions for it. Every
    size that can be knitted still gets its own.
 6. I never get instructions from counts that don't fit my gauge and measurements.
+
+## Other rules
+- The old sizing rounds the cuff to the nearest stitch, the stitches to add to the nearest pair, and
+  the rows to the nearest even number. A tie rounds up. "Too few rows" goes by these rounded counts.
+- The increases "divide evenly" when their pairs divide the number of right-side rows, or there are
+  none. A sleeve with none is worked straight.
+- A size is also withheld if it has no rows, or fewer than 3 stitches at the cuff, which an increase
+  row needs. A withheld size has no comparison either.
+- If the old shaping breaks rule 4, the reason replaces that size's table, and its instructions stay.
+- Each reason for withholding something is repeated on standard error.
+- A repeat in brackets has at most three increase rows.
+- Measurements and gauge are above 0, with at most four decimal places. There's no upper limit but
+  what a number can hold, though `--compare` needs memory for every row.
+- The chart's columns may be in any order and any case, with a space for the underscore. Other
+  columns and empty rows are ignored.
+- One mistake in the chart stops the whole run. That includes a blank or repeated size name, one with
+  a control character, and a chart with no sizes.

@@ -7,5 +7,5 @@ pub type Measure = Number where it > 0, "must be above 0"
 // The stitches and rows in a square of fabric whose side is `over`.
 pub data Gauge { stitches: Measure, rows: Measure, over: Measure }
 
-// The finished sleeve's widths, and its length from the top of the cuff to the underarm.
+// The finished circumferences, and the length from the top of the cuff to the underarm.
 pub data Measurements { cuff: Measure, upper_arm: Measure, length: Measure }
