@@ -1,5 +1,5 @@
 import ./calculator { Counts }
-import ./knitter { knit }
+import ./knitter { Mistake, knit }
 import ./shaping
 
 fn sleeve(cast_on: Int, pairs: Int, rows: Int) -> Sleeve {
@@ -22,7 +22,7 @@ test "a sleeve with no increases is worked straight" {
 
 fn expect_words_to_make(cast_on: Int, pairs: Int, rows: Int) {
   planned = sleeve(cast_on, pairs, rows)
-  knitted = knit(write(planned))
+  knitted = knit(key, write(planned))
   expect (knitted[0], knitted.last(), knitted.size - 1) == (cast_on, cast_on + 2 * pairs, rows)
   expect knitted == shaping.stitch_counts(planned)
 }
@@ -35,4 +35,28 @@ test "a knitter who follows the words makes every sleeve of up to 200 rows" {
 
 test "and longer ones" (extra_stitches: u16, pairs: u8, spare_rows: u16) {
   expect_words_to_make(3 + Int(extra_stitches), pairs, 2 * (Int(pairs) + spare_rows + 1))
+}
+
+test "the narrowest cuff has room for the key's increase row" { expect_words_to_make(3, 2, 4) }
+
+// These show that the tests above would notice such a slip in the key.
+test "a knitter who is given a wrong key goes wrong" {
+  (right, wrong) = each(
+    ("M1R, ", ""),
+    ("M1R, k1. (2", "k1. (1"),
+    ("M1R, k1", "M1R"),
+    ("K1, M1L", "M1L"),
+    ("K1, M1L", "K1, k1, M1L"),
+    ("2 sts added", "4 sts added"),
+    ("Inc row (RS)", "Inc row (WS)"),
+    ("Inc row", "Dec row"),
+    ("right-side (RS)", "wrong-side (WS)"),
+    ("wrong-side (WS)", "right-side (RS)"),
+    ("Work in pattern, with no increases", "K1, M1L, work in pattern"),
+    ("3 times in all", "3 more times"),
+    ("3 times in all", "2 times in all"),
+    ("Work flat", "Work in the round"),
+  )
+  expect key.contains(right)
+  expect knit(key.replace(right, wrong), write(sleeve(40, 5, 16))) fails Mistake { .. }
 }

@@ -1,47 +1,164 @@
-// A knitter who has only the printed words. She shares no code with the program.
+// A knitter who has only the printed words. She shares no code with the program, and knows only
+// plain knitting, such as "k1" and "M1L". The pattern's own terms she has to learn from its key.
+
+// She got stuck, or her knitting doesn't match what the pattern states.
+pub data Mistake { message: Text }
+
+// Follows one size's instructions, and fails unless every row number and stitch count that they
+// state is right. Returns the stitches on her needle after each row, with the cast-on as item 0.
+pub fn knit(key: Str, instructions: Str) -> List<Int> { read_key(key).knit(instructions) }
+
+fn confirm(is_true: Bool, message: Str) {
+  if not is_true { fail Mistake { message } }
+}
 
 fn number(text: Str) -> Int {
-  text.to_int() else panic("expected a number, and got {text}")
+  text.to_int() else fail Mistake { message: "expected a number, and got {text}" }
 }
 
-// Follows one size's instructions, expecting every row number and stitch count that they state to
-// be right. Returns the stitches on her needle after each row, with the cast-on as item 0.
-pub fn knit(instructions: Str) -> List<Int> {
-  lines = instructions.lines()
-  cast_on = number(lines[0].words().get(2) else "")
-  expect lines[0] == "Cast on {cast_on} sts and work the cuff, ending with a WS row."
+fn between(text: Str, start: Str, end: Str) -> Str {
+  (_, some(rest)) = text.cut_text(start) else fail Mistake { message: "no {start} in {text}" }
+  (inside, some(_)) = rest.cut_text(end) else fail Mistake { message: "no {end} in {text}" }
+  inside
+}
 
-  var counts: List<Int> = [cast_on]
-  for line in lines[1..lines.size - 1] {
-    (_, some(rest)) = line.cut_text(": ") else panic("no row numbers in {line}")
-    (work, _) = rest.cut('.')
-    first_row = counts.size
-    follow(edit counts, work)
-    last_row = counts.size - 1
-    expect line == "Rows {first_row}-{last_row}: {work}. ({counts[last_row]} sts)"
+type Move = knit_one | make_one | work_until_left(Int)
+
+// What she has learned from the key. `extra_times` is 1 if "3 times" means 3 more after the first.
+type Knitter {
+  odd_side: Text,
+  even_side: Text,
+  increase_side: Text,
+  increase_row: List<Move>,
+  stated_increase: Int,
+  straight_row: List<Move>,
+  extra_times: Int,
+}
+
+fn read_key(key: Str) -> Knitter {
+  confirm(key.starts_with("Work flat, from the cuff up. "), "which way is it knitted?")
+  increase = between(key, "\nInc row ", " added)")
+  (example, some(meaning)) = between(key, "\n[...] ", ".").cut_text(" times: ")
+    else fail Mistake { message: "what do the brackets mean?" }
+
+  times_in_all = match meaning.trim_prefix("Work what's in the brackets ").words().list() {
+    [times, "times", "in", "all"] => number(times)
+    [times, "more", "times"] => number(times) + 1
+    else => fail Mistake { message: "she doesn't understand {meaning}" }
   }
 
-  rows = counts.size - 1
-  expect lines.last() == "You have {counts[rows]} sts at the underarm, {rows} rows above the cuff."
-  counts
+  Knitter {
+    odd_side: read_side(between(key, "Odd rows are ", " rows,")),
+    even_side: read_side(between(key, "even rows are ", ".")),
+    increase_side: between(increase, "(", "):"),
+    increase_row: read_moves(between(increase, ": ", ".")),
+    stated_increase: number(between(increase, ". (", " sts")),
+    straight_row: read_moves(between(key, "\nStraight rows: ", ".")),
+    extra_times: times_in_all - number(example),
+  }
 }
 
-fn follow(edit counts: List<Int>, work: Str) {
-  (body, after) = work.trim_prefix("[").cut_text("] ")
-  times = if after is some(words) { number(words.trim_suffix(" times")) } else { 1 }
-  for _ in 0..times {
-    for phrase in body.split_text(", ") {
-      stitches = counts[counts.size - 1]
-      match phrase.words().list() {
-        ["Inc", "row"] => {
-          is_right_side = counts.size % 2 == 1
-          expect is_right_side
-          counts.push(stitches + 2)
-        }
-        ["1", "row", "straight"] => counts.push(stitches)
-        [rows, "rows", "straight"] if number(rows) > 1 => counts.grow_by(number(rows), stitches)
-        else => panic("the knitter doesn't understand {phrase}")
+fn read_side(words: Str) -> Text {
+  match words {
+    "right-side (RS)" => "RS"
+    "wrong-side (WS)" => "WS"
+    else => fail Mistake { message: "she doesn't understand {words}" }
+  }
+}
+
+fn read_moves(words: Str) -> List<Move> {
+  var moves = List<Move>()
+  for phrase in words.lower_ascii().split_text(", ") {
+    match phrase {
+      "k1" => moves.push(:knit_one)
+      "m1l" | "m1r" => moves.push(:make_one)
+      "work to the last st" => moves.push(:work_until_left(1))
+      "work in pattern" => moves.push(:work_until_left(0))
+      "with no increases" => {}
+      else => fail Mistake { message: "she doesn't understand {phrase}" }
+    }
+  }
+
+  moves
+}
+
+// Works across a row. Returns, for each stitch that she makes, how many old ones came before it.
+fn work_row(moves: [Move], stitches: Int) -> List<Int> {
+  var worked = 0, made = List<Int>()
+  for move in moves {
+    match move {
+      :knit_one => worked += 1
+      :work_until_left(left) => {
+        confirm(worked <= stitches - left, "she has already gone past that stitch")
+        worked = stitches - left
+      }
+      :make_one => {
+        // A new stitch is lifted from the strand between two old ones, which can be used once.
+        confirm(0 < worked < stitches and not made.has(worked), "there's no strand to lift")
+        made.push(worked)
       }
     }
   }
+
+  confirm(worked == stitches, "the row doesn't use exactly the stitches on the needle")
+  made
+}
+
+fn Knitter.side_of(self, row: Int) -> Str {
+  if row % 2 == 1 { @odd_side } else { @even_side }
+}
+
+fn Knitter.knit(self, instructions: Str) -> List<Int> {
+  lines = instructions.lines()
+  cast_on = number(between(lines[0], "Cast on ", " sts"))
+  first_line = "Cast on {cast_on} sts and work the cuff, ending with a {@side_of(0)} row."
+  confirm(lines[0] == first_line and @side_of(0) != @side_of(1), "the sides don't take turns")
+
+  var counts: List<Int> = [cast_on]
+  for line in lines[1..lines.size - 1] {
+    work = between(line, ": ", ".")
+    first_row = counts.size
+    @follow(edit counts, work)
+    last_row = counts.size - 1
+    confirm_stated(line, "Rows {first_row}-{last_row}: {work}. ({counts[last_row]} sts)")
+  }
+
+  rows = counts.size - 1
+  last_line = "You have {counts[rows]} sts at the underarm, {rows} rows above the cuff."
+  confirm_stated(lines[lines.size - 1], last_line)
+  counts
+}
+
+fn confirm_stated(stated: Str, knitted: Str) {
+  confirm(stated == knitted, "the pattern says {stated}, but she has {knitted}")
+}
+
+fn Knitter.follow(self, edit counts: List<Int>, work: Str) {
+  (body, after) = work.trim_prefix("[").cut_text("] ")
+  times = if after is some(words) { number(words.trim_suffix(" times")) + @extra_times } else { 1 }
+  for _ in 0..times {
+    for phrase in body.split_text(", ") {
+      match phrase.words().list() {
+        ["Inc", "row"] => @increase(edit counts)
+        ["1", "row", "straight"] => @work_straight(edit counts, 1)
+        [rows, "rows", "straight"] if number(rows) > 1 => @work_straight(edit counts, number(rows))
+        else => fail Mistake { message: "she doesn't understand {phrase}" }
+      }
+    }
+  }
+}
+
+fn Knitter.increase(self, edit counts: List<Int>) {
+  stitches = counts[counts.size - 1]
+  made = work_row(@increase_row, stitches)
+  confirm(made.size == @stated_increase, "the increase row doesn't add what the key states")
+  confirm(made.size == 2 and made[0] == stitches - made[1], "the increases aren't a matching pair")
+  confirm(@side_of(counts.size) == "RS" and @increase_side == "RS", "that isn't the right side")
+  counts.push(stitches + made.size)
+}
+
+fn Knitter.work_straight(self, edit counts: List<Int>, rows: Int) {
+  stitches = counts[counts.size - 1]
+  confirm(work_row(@straight_row, stitches).is_empty(), "a straight row adds stitches")
+  counts.grow_by(rows, stitches)
 }

@@ -48,7 +48,7 @@ test "the printed words and table describe one sleeve" (cuff: u8, pairs: u8, hal
     return
   }
 
-  knitted = knit(words)
+  knitted = knit(parts[0], words)
   expect (knitted[0], knitted.last(), knitted.size - 1) == (cast_on, top, rows)
   expect pattern.problems.is_empty()
   table_lines = parts[2].lines()
