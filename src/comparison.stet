@@ -22,8 +22,24 @@ pub fn compare(sleeve: Sleeve) -> Comparison {
       and result.old_counts[sleeve.rows] == sleeve.top
   }
 
-  claim if succeeds and sleeve.top > sleeve.cast_on {
-    if sleeve.rows % (sleeve.top - sleeve.cast_on) == 0 { result.old_counts == result.new_counts }
+  claim if succeeds and must_match(sleeve) { result.old_counts == result.new_counts }
+
+  // The old counts are Python's own, for this sleeve, and are refused only if they disagree.
+  claim OldCalculator.stitch_counts.calls.size == 1
+  claim before OldCalculator.stitch_counts(asked) {
+    asked.cast_on == sleeve.cast_on and asked.top == sleeve.top and asked.rows == sleeve.rows
+  }
+
+  claim if OldCalculator.stitch_counts failed _ { fails Disagreement.calculator_failed(_) }
+  claim every OldCalculator.stitch_counts(_) returned answer {
+    if answer.size == sleeve.rows + 1
+        and answer[0] == sleeve.cast_on
+        and answer[sleeve.rows] == sleeve.top
+        and (not must_match(sleeve) or answer == shaping.stitch_counts(sleeve)) {
+      succeeds and result.old_counts == answer
+    } else {
+      fails
+    }
   }
 
   counts = Counts { cast_on: sleeve.cast_on, top: sleeve.top, rows: sleeve.rows }
@@ -39,6 +55,12 @@ pub fn compare(sleeve: Sleeve) -> Comparison {
 
   if divides_evenly(sleeve) and old_counts != new_counts { fail Disagreement.different_though_even }
   Comparison { old_counts, new_counts }
+}
+
+// Says that the increases divide evenly, as they do when there are none.
+spec fn must_match(sleeve: Sleeve) -> Bool {
+  added = sleeve.top - sleeve.cast_on
+  added == 0 or sleeve.rows % added == 0
 }
 
 // Says whether every increase can have the same number of right-side rows to itself.

@@ -36,6 +36,18 @@ test "an old shaping that breaks the agreement is reported" {
   expect compare_with_old([40, 40, 40, 42, 42]) fails :different_though_even
 }
 
+test "with no increases, the old shaping has to be straight on every row" {
+  OldCalculator.stitch_counts.answer_next([40, 42, 42, 40, 40])
+  expect compare(sleeve(0, 4)) fails :different_though_even
+}
+
+test "when the increases don't divide evenly, only the ends have to agree" {
+  OldCalculator.stitch_counts.answer_next([40, 42, 42, 42, 42, 44, 44])
+  expect compare(sleeve(2, 6)).old_counts == [40, 42, 42, 42, 42, 44, 44]
+  OldCalculator.stitch_counts.answer_next([40, 42, 42, 42, 42, 42, 42])
+  expect compare(sleeve(2, 6)) fails :different_ends
+}
+
 test "counts that match are shown with no marks" {
   expect compare(sleeve(1, 2)).side_by_side() == """
       Row  Side  Old  New
