@@ -2,7 +2,7 @@
 import unicode
 import ./calculator { Counts, OldCalculator }
 import ./shaping
-import ./sleeve { Sleeve }
+import ./sleeve { Sleeve, has_counts }
 
 // The stitches on the needle after each row. Item 0 is the cast-on.
 pub type Comparison { old_counts: List<Int>, new_counts: List<Int> }
@@ -26,10 +26,7 @@ pub fn compare(sleeve: Sleeve) -> Comparison {
 
   // The old counts are Python's own, for this sleeve, and are refused only if they disagree.
   claim OldCalculator.stitch_counts.calls.size == 1
-  claim before OldCalculator.stitch_counts(asked) {
-    asked.cast_on == sleeve.cast_on and asked.top == sleeve.top and asked.rows == sleeve.rows
-  }
-
+  claim before OldCalculator.stitch_counts(asked) { has_counts(sleeve, asked) }
   claim if OldCalculator.stitch_counts failed _ { fails Disagreement.calculator_failed(_) }
   claim every OldCalculator.stitch_counts(_) returned answer {
     if answer.size == sleeve.rows + 1

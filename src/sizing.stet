@@ -1,7 +1,7 @@
 // Asks the old calculator for a size's counts, and checks them before anything relies on them.
 import ./calculator { Counts, OldCalculator }
 import ./measurements { Gauge, Measure, Measurements, Number }
-import ./sleeve { Sleeve }
+import ./sleeve { Sleeve, Unknittable, has_counts, has_too_few_rows, is_knittable }
 
 pub type SizingError = too_large | calculator_failed(message: Text) | miscounted(Counts)
 
@@ -11,6 +11,29 @@ pub fn size_sleeve(gauge: Gauge, measurements: Measurements) -> Sleeve {
     is_within_one(result.cast_on, measurements.cuff, gauge.stitches, gauge.over)
       and is_within_one(result.top, measurements.upper_arm, gauge.stitches, gauge.over)
       and is_within_one(result.rows, measurements.length, gauge.rows, gauge.over)
+  }
+
+  // Python is asked about this size, unless there's a count that no number could hold.
+  claim OldCalculator.size_sleeve.calls.size
+    == if is_countable(gauge, measurements) { 1 } else { 0 }
+  claim before OldCalculator.size_sleeve(asked_gauge, asked) {
+    asked_gauge == gauge and asked == measurements
+  }
+
+  claim if succeeds { OldCalculator.size_sleeve returned _ }
+
+  // Counts that fit are refused only if they can't be knitted, and too few rows are called that.
+  claim every OldCalculator.size_sleeve(_, _) returned counts {
+    succeeds == (fits(counts, gauge, measurements) and is_knittable(counts))
+      and if succeeds { has_counts(result, counts) }
+  }
+
+  claim every OldCalculator.size_sleeve(_, _) returned counts {
+    if fits(counts, gauge, measurements) and has_too_few_rows(counts) {
+      fails Unknittable.too_few_rows(pairs, rows)
+        and 2 * pairs == counts.top - counts.cast_on
+        and rows == counts.rows
+    }
   }
 
   // These come first, so that Python is never asked for a count that's too large to return.
@@ -29,6 +52,22 @@ pub fn size_sleeve(gauge: Gauge, measurements: Measurements) -> Sleeve {
   Sleeve(counts)
 }
 
+pub spec fn fits(counts: Counts, gauge: Gauge, measurements: Measurements) -> Bool {
+  is_within_one(counts.cast_on, measurements.cuff, gauge.stitches, gauge.over)
+    and is_within_one(counts.top, measurements.upper_arm, gauge.stitches, gauge.over)
+    and is_within_one(counts.rows, measurements.length, gauge.rows, gauge.over)
+}
+
+pub spec fn is_countable(gauge: Gauge, measurements: Measurements) -> Bool {
+  is_below_largest_int(measurements.cuff, gauge.stitches, gauge.over)
+    and is_below_largest_int(measurements.upper_arm, gauge.stitches, gauge.over)
+    and is_below_largest_int(measurements.length, gauge.rows, gauge.over)
+}
+
+spec fn is_below_largest_int(length: Measure, swatch_count: Measure, over: Measure) -> Bool {
+  length.units * swatch_count.units < Int.max_value() * over.units * 10_000
+}
+
 // Says that count - 1 <= length * swatch_count / over <= count + 1, with no rounding. A Number has
 // 10,000 units to the whole.
 spec fn is_within_one(count: Int, length: Measure, swatch_count: Measure, over: Measure) -> Bool {
@@ -42,6 +81,7 @@ fn Allowed.has(self, count: Int) -> Bool { @fewest <= count <= @most }
 
 // Rounding to a pair of stitches or rows moves a count by as much as one, and no further.
 fn allowed_counts(length: Measure, swatch_count: Measure, over: Measure) -> Allowed {
+  claim succeeds == is_below_largest_int(length, swatch_count, over)
   claim if succeeds {
     every count: Int {
       result.has(count) == is_within_one(count, length, swatch_count, over)

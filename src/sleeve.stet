@@ -22,16 +22,11 @@ pub type Unknittable =
   | odd_rows(rows: Int)
 
 pub fn Sleeve.new(counts: Counts) -> Sleeve {
-  spec added = counts.top - counts.cast_on
-  spec widens_in_pairs = counts.cast_on >= 3 and added >= 0 and added % 2 == 0
-  spec has_whole_rows = counts.rows > 0 and counts.rows % 2 == 0
-  claim succeeds == (widens_in_pairs and has_whole_rows and added <= counts.rows)
-  claim if widens_in_pairs and has_whole_rows and added > counts.rows {
-    fails Unknittable.too_few_rows(_, _)
-  }
-
-  claim if succeeds {
-    result.cast_on == counts.cast_on and result.top == counts.top and result.rows == counts.rows
+  claim succeeds == is_knittable(counts)
+  claim if succeeds { has_counts(result, counts) }
+  claim has_too_few_rows(counts) == (fails Unknittable.too_few_rows(_, _))
+  claim if fails Unknittable.too_few_rows(pairs, rows) {
+    2 * pairs == counts.top - counts.cast_on and rows == counts.rows
   }
 
   Counts { cast_on, top, rows } = counts
@@ -44,6 +39,25 @@ pub fn Sleeve.new(counts: Counts) -> Sleeve {
   if pairs > rows / 2 { fail Unknittable.too_few_rows(pairs, rows) }
   if rows == 0 { fail Unknittable.no_rows }
   Sleeve { cast_on, top, rows }
+}
+
+// Each pair of stitches takes a right-side row and the wrong-side row after it.
+pub spec fn is_knittable(counts: Counts) -> Bool {
+  is_in_pairs(counts) and counts.rows > 0 and counts.top - counts.cast_on <= counts.rows
+}
+
+pub spec fn has_too_few_rows(counts: Counts) -> Bool {
+  is_in_pairs(counts) and counts.top - counts.cast_on > counts.rows
+}
+
+// Says that a wide enough cuff grows by whole pairs of stitches, over whole pairs of rows.
+spec fn is_in_pairs(counts: Counts) -> Bool {
+  added = counts.top - counts.cast_on
+  counts.cast_on >= 3 and added >= 0 and added % 2 == 0 and counts.rows % 2 == 0
+}
+
+pub spec fn has_counts(sleeve: Sleeve, counts: Counts) -> Bool {
+  sleeve.cast_on == counts.cast_on and sleeve.top == counts.top and sleeve.rows == counts.rows
 }
 
 // The number of increase rows.

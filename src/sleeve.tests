@@ -6,6 +6,10 @@ test "every right-side row can increase, but no more" {
   expect sleeve(40, 42, 0) fails :too_few_rows(1, 0)
 }
 
+test "a narrow cuff is reported before too few rows" {
+  expect sleeve(2, 62, 20) fails :cuff_too_narrow(2)
+}
+
 test "a sleeve needs no increases" { expect sleeve(3, 3, 2).pairs() == 0 }
 
 test "other counts that can't be knitted are refused, each with its reason" {
