@@ -4,8 +4,9 @@
 import cli
 import io
 import system
+import ./instructions
 import ./measurements { Gauge, Measure }
-import ./pattern
+import ./pattern { Section }
 import ./size_chart
 
 // Writes evenly spread sleeve shaping for each size in CHART, a CSV file with the columns size,
@@ -35,12 +36,25 @@ fn main() -> u8 {
   sizes = size_chart.read(chart) catch e { return report(bad_input, e.message) }
 
   gauge = Gauge { stitches: options.stitches, rows: options.rows, over: options.over }
-  written = pattern.write(gauge, sizes, with_comparison: options.compare)
-  io.with_stdout(add => add(written.text)) catch e {
-    return report(output_lost, "the output is incomplete: {e}")
+  sections = pattern.write(gauge, sizes, with_comparison: options.compare)
+  print_pattern(sections) catch e { return report(output_lost, "the output is incomplete: {e}") }
+  report_problems(sections)
+}
+
+fn print_pattern(sections: [Section]) {
+  io.with_stdout(add => {
+    add(instructions.key)
+    for section in sections { add("\nSize {section.name}\n{section.text}") }
+  })
+}
+
+// Returns the exit code.
+fn report_problems(sections: [Section]) -> u8 {
+  var exit_code: u8 = 0
+  for section in sections {
+    problem = section.problem else continue
+    exit_code = report(size_has_problem, "size {section.name}: {problem}")
   }
 
-  var exit_code: u8 = 0
-  for problem in written.problems { exit_code = report(size_has_problem, problem) }
   exit_code
 }

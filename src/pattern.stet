@@ -1,37 +1,98 @@
-// Writes the sleeve section of a pattern, for all of its sizes.
+// Writes the sleeves of a pattern, with a section for each size.
+import ./calculator { Counts, OldCalculator }
 import ./comparison
 import ./instructions
 import ./measurements { Gauge }
 import ./size_chart { SleeveSize }
 import ./sizing
+import ./sleeve { Sleeve, has_too_few_rows, is_knittable }
 
-// `problems` has a line for each size that has one. The text says the same, in that size's place.
-pub data Pattern { text: Text, problems: List<Text> = [] }
+// What goes under one size's name. If something was withheld, `problem` says why, as the text does.
+pub data Section { name: Text, text: Text, problem: Text? = none }
 
-pub fn write(gauge: Gauge, sizes: [SleeveSize], with_comparison: Bool) -> Pattern {
-  var pattern = Pattern { text: instructions.key }
-  for size in sizes { pattern.add_size(gauge, size, with_comparison) }
-  pattern
+pub fn write(gauge: Gauge, sizes: [SleeveSize], with_comparison: Bool) -> List<Section> {
+  // Every size has its own section, in the chart's order, whatever becomes of the others.
+  claim result.size == sizes.size
+  claim every index, size in sizes { is_section_for(result[index], gauge, size, with_comparison) }
+
+  var sections = List<Section>()
+  for done, size in sizes {
+    invariant sections.size == done
+    invariant every index in 0..done {
+      is_section_for(sections[index], gauge, sizes[index], with_comparison)
+    }
+
+    sections.push(write_size(gauge, size, with_comparison))
+  }
+
+  sections
 }
 
-fn Pattern.add_size(edit self, gauge: Gauge, size: SleeveSize, with_comparison: Bool) {
-  @text.add("\nSize {size.name}\n")
+fn write_size(gauge: Gauge, size: SleeveSize, with_comparison: Bool) -> Section {
+  claim is_section_for(result, gauge, size, with_comparison)
+
   sleeve = sizing.size_sleeve(gauge, size.measurements) catch reason {
-    return @add_problem(size, "No instructions: {reason}.")
+    return with_problem(size, "", "No instructions: {reason}.")
   }
 
-  @text.add(instructions.write(sleeve))
-  if not with_comparison { return }
+  words = instructions.write(sleeve)
+  if not with_comparison { return Section { name: size.name, text: words } }
 
-  @text.add("\n")
   compared = comparison.compare(sleeve) catch reason {
-    return @add_problem(size, "No comparison: {reason}.")
+    return with_problem(size, "{words}\n", "No comparison: {reason}.")
   }
 
-  @text.add(compared.side_by_side())
+  Section { name: size.name, text: "{words}\n{compared.side_by_side()}" }
 }
 
-fn Pattern.add_problem(edit self, size: SleeveSize, message: Str) {
-  @text.add("{message}\n")
-  @problems.push("size {size.name}: {message}")
+fn with_problem(size: SleeveSize, text: Str, problem: Str) -> Section {
+  Section { name: size.name, text: "{text}{problem}\n", problem }
+}
+
+// Says that the section is right for what Python answered when it was asked about this size.
+spec fn is_section_for(
+  section: Section,
+  gauge: Gauge,
+  size: SleeveSize,
+  with_comparison: Bool,
+) -> Bool {
+  follows_answer = any OldCalculator.size_sleeve(asked_gauge, asked) returned counts {
+    asked_gauge == gauge
+      and asked == size.measurements
+      and is_right_for(section, counts, sizing.fits(counts, gauge, asked), with_comparison)
+  }
+
+  has_failed = any OldCalculator.size_sleeve(asked_gauge, asked) failed _ {
+    asked_gauge == gauge and asked == size.measurements
+  }
+
+  has_no_answer = has_failed or not sizing.is_countable(gauge, size.measurements)
+  section.name == size.name and (follows_answer or (has_no_answer and is_withheld(section)))
+}
+
+spec fn is_right_for(section: Section, counts: Counts, fits: Bool, with_comparison: Bool) -> Bool {
+  if fits and is_knittable(counts) { return has_instructions(section, counts, with_comparison) }
+  if fits and has_too_few_rows(counts) { return says_too_few_rows(section, counts) }
+  is_withheld(section)
+}
+
+// Whatever becomes of the comparison, it comes after the whole of the instructions.
+spec fn has_instructions(section: Section, counts: Counts, with_comparison: Bool) -> Bool {
+  sleeve = Sleeve(counts) catch _ { return false }
+  words = instructions.write(sleeve)
+  if with_comparison { return "{words}\n".bytes.is_prefix_of(section.text.bytes) }
+  section.text == words and section.problem is none
+}
+
+// Says that the section has a reason, and nothing else.
+spec fn is_withheld(section: Section) -> Bool {
+  problem = section.problem else return false
+  problem.starts_with("No instructions: ") and section.text == "{problem}\n"
+}
+
+spec fn says_too_few_rows(section: Section, counts: Counts) -> Bool {
+  problem = section.problem else return false
+  added = counts.top - counts.cast_on
+  reason = "too few rows: adding {added} stitches in pairs on right-side rows takes {added} rows"
+  is_withheld(section) and problem == "No instructions: {reason}, and this size has {counts.rows}."
 }

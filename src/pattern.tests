@@ -14,7 +14,7 @@ test "wrong counts from Python withhold the instructions" {
   message = "No instructions: the old calculator's counts (44 to 88 sts over 112 rows) don't fit "
     + "the measurements."
   expect write(worsted, [medium], with_comparison: true)
-    == Pattern { text: "{instructions.key}\nSize M\n{message}\n", problems: ["size M: {message}"] }
+    == [Section { name: "M", text: "{message}\n", problem: message }]
 }
 
 test "a wrong old shaping withholds only the comparison" {
@@ -22,7 +22,7 @@ test "a wrong old shaping withholds only the comparison" {
   OldCalculator.stitch_counts.answer_next([44, 68])
   message = "No comparison: the old shaping has a different number of rows."
   expect write(worsted, [medium], with_comparison: true)
-    == Pattern { text: "{plain.text}\n{message}\n", problems: ["size M: {message}"] }
+    == [Section { name: "M", text: "{plain[0].text}\n{message}\n", problem: message }]
 }
 
 fn half_centimeters(count: Int) -> Measure { Number.units(count * 5_000) }
@@ -39,19 +39,19 @@ test "the printed words and table describe one sleeve" (cuff: u8, pairs: u8, hal
   }
 
   gauge = Gauge { stitches: 20, rows: 20, over: 10 }
-  pattern = write(gauge, [SleeveSize { name: "M", measurements }], with_comparison: true)
-  parts = pattern.text.split_text("\n\n").list()
-  words = parts[1].trim_prefix("Size M\n")
+  section = write(gauge, [SleeveSize { name: "M", measurements }], with_comparison: true)[0]
+  parts = section.text.split_text("\n\n").list()
+  words = parts[0]
   if top - cast_on > rows {
     expect words.starts_with("No instructions: too few rows") and words.lines().size == 1
-    expect parts.size == 2 and pattern.problems.size == 1
+    expect parts.size == 1 and section.problem is not none
     return
   }
 
-  knitted = knit(parts[0], words)
+  knitted = knit(instructions.key, words)
   expect (knitted[0], knitted.last(), knitted.size - 1) == (cast_on, top, rows)
-  expect pattern.problems.is_empty()
-  table_lines = parts[2].lines()
+  expect section.problem is none
+  table_lines = parts[1].lines()
   for row, stitches in knitted {
     expect table_lines[row + 1].trim_suffix("*").words().last() == "{stitches}"
   }
