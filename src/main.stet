@@ -31,6 +31,25 @@ fn report(exit_code: u8, message: Str) -> u8 {
 }
 
 fn main() -> u8 {
+  // Once the chart is read, the pattern is written for all of its sizes, at the gauge that's given.
+  claim after size_chart.read(_) returned _ { pattern.write returned _ }
+  claim before pattern.write(gauge, sizes, with_comparison) {
+    (any size_chart.read(_) returned listed { listed == sizes })
+      and any cli.read<Options>(_, _, _, _, _) returned options {
+        (gauge.stitches, gauge.rows, gauge.over) == (options.stitches, options.rows, options.over)
+          and with_comparison == options.compare
+      }
+  }
+
+  // Exactly that pattern is printed, and the exit code says whether anything was withheld.
+  claim every pattern.write(_, _, _) returned sections {
+    if io.with_stdout failed _ {
+      result == 3
+    } else {
+      io.printed() == full_text(sections) and result == exit_code_for(sections)
+    }
+  }
+
   options = cli.read<Options>("sleeves") catch e { return cli.report(e) }
   chart = io.read_text(options.chart.path()) catch e { return report(bad_input, "{e}") }
   sizes = size_chart.read(chart) catch e { return report(bad_input, e.message) }
@@ -42,6 +61,8 @@ fn main() -> u8 {
 }
 
 fn print_pattern(sections: [Section]) {
+  claim if succeeds { io.printed() == full_text(sections) }
+
   io.with_stdout(add => {
     add(instructions.key)
     for section in sections { add("\nSize {section.name}\n{section.text}") }
@@ -50,6 +71,8 @@ fn print_pattern(sections: [Section]) {
 
 // Returns the exit code.
 fn report_problems(sections: [Section]) -> u8 {
+  claim result == exit_code_for(sections)
+
   var exit_code: u8 = 0
   for section in sections {
     problem = section.problem else continue
@@ -57,4 +80,13 @@ fn report_problems(sections: [Section]) -> u8 {
   }
 
   exit_code
+}
+
+// The key, then every section under its size's name, and nothing else.
+spec fn full_text(sections: [Section]) -> [u8] {
+  instructions.key.bytes + sections.flat_map(part => "\nSize {part.name}\n{part.text}".bytes)
+}
+
+spec fn exit_code_for(sections: [Section]) -> Int {
+  if sections.all(section => section.problem is none) { 0 } else { 1 }
 }
