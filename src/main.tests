@@ -1,5 +1,7 @@
 // These tests run the real main, and the real Python module, on a simulated machine.
+import glue
 import server/scenarios { CommandResult, run_command }
+import ./calculator { Counts, OldCalculator }
 import ./instructions
 
 const worsted = "--stitches 20 --rows 28 --over 10"
@@ -54,6 +56,46 @@ test "a size that narrows is withheld" with scenarios {
       stdout: "{instructions.key}\nSize Bell\n{message}",
       stderr: "sleeves: size Bell: {message}",
     }
+  })
+}
+
+test "if the old sizing fails, only that size is withheld" with scenarios {
+  message = "No instructions: the old calculator failed: out of yarn.\n"
+  with_chart("S,20,30,43\nBad,21,32,43\nM,22,34,40\n", () => {
+    OldCalculator.size_sleeve.answer_next(Counts { cast_on: 40, top: 60, rows: 120 })
+    OldCalculator.size_sleeve.answer_next(glue.LibraryError { message: "out of yarn" })
+    expect run_command("{worsted} chart.csv") == CommandResult {
+      exit_code: 1,
+      stdout: "{instructions.key}{small}\nSize Bad\n{message}{medium}",
+      stderr: "sleeves: size Bad: {message}",
+    }
+  })
+}
+
+test "if the old shaping fails, only that size's table is withheld" with scenarios {
+  message = "No comparison: the old calculator failed: out of yarn.\n"
+  with_chart("S,20,30,43\nM,22,34,40\n", () => {
+    usual = run_command("{worsted} --compare chart.csv").stdout
+    (_, some(medium_table)) = usual.cut_text(medium) else panic("size M is missing")
+    expect medium_table.contains("Old and new differ")
+
+    OldCalculator.stitch_counts.answer_next(glue.LibraryError { message: "out of yarn" })
+    expect run_command("{worsted} --compare chart.csv") == CommandResult {
+      exit_code: 1,
+      stdout: "{instructions.key}{small}\n{message}{medium}{medium_table}",
+      stderr: "sleeves: size S: {message}",
+    }
+  })
+}
+
+test "every size that's withheld is named on standard error" with scenarios {
+  with_chart("Flat,20,20,0.1\nS,20,30,43\nThin,1,30,43\n", () => {
+    result = run_command("{worsted} chart.csv")
+    expect result.exit_code == 1 and result.stdout.contains(small)
+    expect result.stderr.lines() == [
+      "sleeves: size Flat: No instructions: the sleeve is too short to have any rows.",
+      "sleeves: size Thin: No instructions: the cuff is too narrow: it needs at least 3 stitches, and has 2.",
+    ]
   })
 }
 

@@ -32,6 +32,44 @@ expect_exit 1 "$PROGRAM" $gauge chart.csv
 expect_text out 'You have 60 sts at the underarm'
 expect_text err 'size Short: No instructions: too few rows'
 
+# Lost output matters more than the withheld size, so the code is 3 and not 1.
+if [ -e /dev/full ]; then
+  expect_exit 3 sh -c '"$@" > /dev/full' sh "$PROGRAM" $gauge chart.csv
+  expect_text err 'sleeves: the output is incomplete: "standard output": the disk is full'
+fi
+expect_exit 3 sh -c '"$@" >&-' sh "$PROGRAM" $gauge chart.csv
+expect_text err 'sleeves: the output is incomplete'
+
+# Only a broken copy of the Python module shows what a real exception or crash does.
+mkdir broken
+cp -R "$PROGRAM" "$PROGRAM.foreign" broken
+broken_program=broken/$(basename "$PROGRAM")
+rm -rf "$broken_program".foreign/*/project/__pycache__
+cat >> "$(ls "$broken_program".foreign/*/project/sleeve_calculator.py)" <<'PYTHON'
+
+import os
+working_size_sleeve = size_sleeve
+
+def size_sleeve(*arguments):
+    cuff = arguments[3]
+    if cuff == 21:
+        raise ValueError("out of yarn")
+    if cuff == 23:
+        os._exit(0)
+    return working_size_sleeve(*arguments)
+PYTHON
+
+printf 'size,cuff,upper_arm,length\nBad,21,32,43\nS,20,30,43\n' > failing.csv
+expect_exit 1 "$broken_program" $gauge failing.csv
+expect_text err 'size Bad: No instructions: the old calculator failed: ValueError: out of yarn.'
+expect_text out 'You have 60 sts at the underarm'
+test "$(grep -c '^Cast on' out)" = 1
+
+# If Python's process dies, no part of a pattern is left to be mistaken for the whole.
+echo 'Fatal,23,34,43' >> failing.csv
+expect_exit 101 "$broken_program" $gauge failing.csv
+test ! -s out
+
 expect_exit 2 "$PROGRAM" $gauge missing
 expect_text err 'no such file or folder'
 
@@ -48,3 +86,8 @@ expect_exit 0 "$PROGRAM" $gauge --compare large.csv
 expect_text out 'You have 60002 sts at the underarm, 280000 rows above the cuff.'
 expect_text out '280000  WS    60002  60002'
 test "$(grep -c '^Old and new' out)" = 1001
+
+# That's far more than a pipe holds, so a reader that stops early ends the program, quietly.
+{ "$PROGRAM" $gauge --compare large.csv 2> err || echo $? > code; } | head -n 1 > out
+test "$(cat code)" = 141
+test ! -s err
