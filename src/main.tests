@@ -3,6 +3,7 @@ import glue
 import server/scenarios { CommandResult, run_command }
 import ./calculator { Counts, OldCalculator }
 import ./instructions
+import ./knitter { knit }
 
 const worsted = "--stitches 20 --rows 28 --over 10"
 
@@ -148,5 +149,39 @@ test "--compare shows both counts for each size that has instructions" with scen
       No instructions: too few rows: adding 24 stitches in pairs on right-side rows takes 24 rows, and this size has 22.
 
       """
+  })
+}
+
+const readme: Str = embed "../README.md"
+const pullover: Str = embed "../examples/pullover.csv"
+
+// Returns the README's indented blocks, without that indent.
+fn readme_examples() -> List<Text> {
+  blocks = readme.split_text("\n\n").filter(block => block.starts_with("    "))
+  blocks.map(block => block.lines().map(line => "{line[4..]}\n").join(""))
+}
+
+test "the README's example does what it shows" with scenarios {
+  [chart, command, size_s, table_excerpt] = readme_examples() else panic("expected four examples")
+  expect chart == pullover
+
+  scenarios.run(main, autostart: false, files: [("examples/pullover.csv", pullover)], () => {
+    arguments = command.trim().strip_prefix("tmp/main ") else panic("expected a command")
+    plain = run_command(arguments)
+    expect plain.exit_code == 0 and plain.stderr == ""
+    expect plain.stdout.starts_with("{instructions.key}\n{size_s}\n")
+
+    // A knitter who has only this printout can make every size.
+    parts = plain.stdout.split_text("\n\nSize ").list()
+    knitted = parts[1..].map(part => knit(parts[0], part.cut('\n').1 else ""))
+    expect knitted.map(counts => (counts[0], counts[counts.size - 1], counts.size - 1))
+      == [(44, 66, 130), (48, 74, 130), (51, 83, 132)]
+
+    compared = run_command("--compare {arguments}")
+    expect compared.exit_code == 0 and compared.stderr == ""
+    (first_size, _) = compared.stdout.cut_text("\nSize M\n")
+    (table_start, some(later_row)) = table_excerpt.cut_text("...\n") else panic("expected a gap")
+    expect first_size.starts_with("{instructions.key}\n{size_s}\n{table_start}")
+    expect first_size.contains("\n{later_row}")
   })
 }
