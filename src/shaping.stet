@@ -62,6 +62,14 @@ pub fn stitch_counts(sleeve: Sleeve) -> List<Int> {
     if row % 2 == 0 { follows_taper(sleeve, row, result[row]) }
   }
 
+  // These are the counts of the very intervals that the instructions are written from.
+  spec planned = intervals(sleeve)
+  claim every done in 0..planned.size {
+    every row in planned[..done].sum() + 1..=planned[..done + 1].sum() {
+      result.get(row) == sleeve.cast_on + 2 * (done + 1)
+    }
+  }
+
   var counts: List<Int> = [sleeve.cast_on], stitches = sleeve.cast_on
   spread = intervals(sleeve)
   if spread.is_empty() { counts.grow_by(sleeve.rows, stitches) }

@@ -24,6 +24,11 @@ pub fn steps(sleeve: Sleeve) -> List<Step> {
       and step.stitches == sleeve.cast_on + 2 * worked(result[..index + 1]).size
   }
 
+  // No line is empty, or has too much in its brackets.
+  claim every step in result {
+    step.repeat.times >= 1 and 1 <= step.repeat.intervals.size <= 3
+  }
+
   claim result.is_empty() == (sleeve.top == sleeve.cast_on)
   claim if result.last() is some(last) {
     last.stitches == sleeve.top and last.last_row == sleeve.rows
@@ -52,6 +57,7 @@ fn Repeat.increases(self) -> Int { @intervals.size * @times }
 // Returns the repeat that covers the most of the start of `intervals`, and the shortest on a tie.
 fn first_repeat(intervals: [Int]) -> Repeat {
   require not intervals.is_empty()
+  claim result.times >= 1 and 1 <= result.intervals.size <= longest_repeat
   claim 1 <= result.increases() <= intervals.size
   claim repeated(result.intervals, result.times) == intervals[..result.increases()]
 
@@ -67,6 +73,7 @@ fn first_repeat(intervals: [Int]) -> Repeat {
 // Repeats the first `length` intervals for as long as the rest agree.
 fn repeat_of(intervals: [Int], length: Int) -> Repeat {
   require 1 <= length <= intervals.size
+  claim result.times >= 1 and result.intervals.size == length
   claim 1 <= result.increases() <= intervals.size
   claim repeated(result.intervals, result.times) == intervals[..result.increases()]
 
