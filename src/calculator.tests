@@ -1,4 +1,5 @@
 // These tests call the real Python module.
+import ./measurements { Measure, Number }
 
 const worsted = Gauge { stitches: 20, rows: 28, over: 10 }
 
@@ -34,3 +35,37 @@ test "the old shaping refuses counts that can't be knitted" {
   counts = each(Counts { cast_on: 10, top: 16, rows: 4 }, Counts { cast_on: 10, top: 8, rows: 4 })
   expect OldCalculator.stitch_counts(counts) fails glue.LibraryError { .. }
 }
+
+type Tenths = Int where 1 <= it <= 1_000
+
+// Says that `count` is nearer to exact / per than count - step or count + step is, or is the higher
+// of two that tie.
+fn is_nearest(count: Int, step: Int, exact: Int, per: Int) -> Bool {
+  -step * per < 2 * (count * per - exact) <= step * per
+}
+
+// The program's own check allows any count within one, so it wouldn't notice a change in rounding.
+test "every count is the nearest" (
+  stitches: Tenths,
+  rows: Tenths,
+  cuff: Tenths,
+  upper_arm: Tenths,
+  length: Tenths,
+) {
+  over = each(4, 10)
+  counts = OldCalculator.size_sleeve(
+    Gauge { stitches: tenths(stitches), rows: tenths(rows), over: tenths(10 * over) },
+    Measurements { cuff: tenths(cuff), upper_arm: tenths(upper_arm), length: tenths(length) },
+  )
+
+  per = 100 * over
+  expect is_nearest(counts.cast_on, 1, cuff * stitches, per)
+  expect is_nearest(counts.top, 2, upper_arm * stitches, per)
+    and (counts.top - counts.cast_on) % 2 == 0
+  expect is_nearest(counts.rows, 2, length * rows, per) and counts.rows % 2 == 0
+
+  // Rounding alone must never make a sleeve narrow, and so cost it its instructions.
+  if upper_arm >= cuff { expect counts.top >= counts.cast_on }
+}
+
+fn tenths(count: Int) -> Measure { Number.units(count * 1_000) }

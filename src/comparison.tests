@@ -58,3 +58,27 @@ test "counts that match are shown with no marks" {
 
     """
 }
+
+test "the table shows both counts for every row, and marks just those that differ" {
+  for rows in 2..=40 by 2 {
+    for pairs in 0..=rows / 2 { expect_true_table(compare(sleeve(pairs, rows)), rows) }
+  }
+}
+
+fn expect_true_table(compared: Comparison, rows: Int) {
+  lines = compared.side_by_side().lines().map(line => line.words().list().join(" "))
+  expect lines.size == rows + 3
+  expect lines[0] == "Row Side Old New" and lines[1] == "Start 40 40"
+
+  for row in 1..=rows {
+    (before, now) = (compared.old_counts[row], compared.new_counts[row])
+    side = ["WS", "RS"][row % 2]
+    mark = if before == now { "" } else { " *" }
+    expect lines[row + 1] == "{row} {side} {before} {now}{mark}"
+  }
+
+  expect lines[rows + 2] == match lines.count(line => line.ends_with(" *")) {
+    0 => "Old and new match on every row."
+    marked => "Old and new differ on {marked} of {rows} rows, marked *."
+  }
+}
