@@ -16,14 +16,7 @@ pub fn write(gauge: Gauge, sizes: [SleeveSize], with_comparison: Bool) -> List<S
   claim every index, size in sizes { is_section_for(result[index], gauge, size, with_comparison) }
 
   var sections = List<Section>()
-  for done, size in sizes {
-    invariant sections.size == done
-    invariant every index in 0..done {
-      is_section_for(sections[index], gauge, sizes[index], with_comparison)
-    }
-
-    sections.push(write_size(gauge, size, with_comparison))
-  }
+  for size in sizes { sections.push(write_size(gauge, size, with_comparison)) }
 
   sections
 }

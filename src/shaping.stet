@@ -33,6 +33,8 @@ pub fn intervals(sleeve: Sleeve) -> List<Int> {
 
     // The carry is exactly what rounding down has left out so far.
     invariant spread.sum() * pairs + 2 * carry == done * sleeve.rows
+
+    // So every increase so far is less than two rows from its exact place.
     invariant every earlier in 0..done {
       0 <= earlier * sleeve.rows - spread[..earlier].sum() * pairs < 2 * pairs
     }
