@@ -31,6 +31,11 @@ fn report(exit_code: u8, message: Str) -> u8 {
 }
 
 fn main() -> u8 {
+  // Only --help, or a mistake in the options or the chart, stops the pattern from being written.
+  claim pattern.write returned _
+    or cli.read<Options> failed _
+    or ((io.read_text failed _ or size_chart.read failed _) and result == 2)
+
   // Once the chart is read, the pattern is written for all of its sizes, at the gauge that's given.
   claim after size_chart.read(_) returned _ { pattern.write returned _ }
   claim before pattern.write(gauge, sizes, with_comparison) {
