@@ -27,11 +27,12 @@
   none. A sleeve with none is worked straight.
 - A size is also withheld if it has no rows, or fewer than 3 stitches at the cuff, which an increase
   row needs. A withheld size has no comparison either.
+- A size gets one reason. A cuff that's too narrow is reported before too few rows.
 - If the old shaping breaks rule 4, the reason replaces that size's table, and its instructions stay.
-- Each reason for withholding something is repeated on standard error.
+- Each reason for withholding something is repeated on standard error, unless the output was lost.
 - A repeat in brackets has at most three increase rows.
 - Measurements and gauge are above 0, with at most four decimal places. There's no upper limit but
-  what a number can hold, though `--compare` needs memory for every row.
+  what a number can hold, though every increase needs memory, and with `--compare` every row does.
 - The chart's columns may be in any order and any case, with a space for the underscore. Other
   columns and empty rows are ignored.
 - One mistake in the chart stops the whole run. That includes a blank or repeated size name, one with
