@@ -20,6 +20,19 @@ test "a spreadsheet's headings, spaces, empty rows and other columns are accepte
     == read(heading + "S,20,30,44")
 }
 
+test "an empty row is ignored above the headings, or with too few cells" {
+  expect read(",,,\n{heading}S,20,30,44\n") == read(heading + "S,20,30,44")
+  expect read(heading + "S,20,30,44\n  \n,,\n") == read(heading + "S,20,30,44")
+}
+
+test "other columns may share a heading, or have a note on a row of its own" {
+  chart = each(
+    "size,cuff,unit,upper_arm,unit,length,unit\nS,20,cm,30,cm,44,cm",
+    "size,cuff,upper_arm,length,notes\nS,20,30,44,\n,,,,all in cm",
+  )
+  expect read(chart) == read(heading + "S,20,30,44")
+}
+
 test "a mistake is reported with its place" {
   expect refusal(heading + "S,0,30,44") == "cuff: must be above 0, on line 2"
   expect refusal(heading + "S,20,30cm,44")
