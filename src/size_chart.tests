@@ -33,6 +33,61 @@ test "other columns may share a heading, or have a note on a row of its own" {
   expect read(chart) == read(heading + "S,20,30,44")
 }
 
+type Place = Int where 0 <= it <= 7
+type OtherText = Text where it == "" or it == " " or it == "unit" or it == "Unit" or it == "12"
+
+// The ways to lay a chart out differently, none of which changes what it says.
+type Layout =
+  | swap_columns(Place, Place)
+  | other_column(at: Place, heading: OtherText, cell: OtherText)
+
+data EmptyRow { at: Place, commas: Place, has_space: Bool }
+
+// Lays out three rows: the headings, a size, and one that only other columns can have anything on.
+fn lay_out(layouts: [Layout], empty_rows: [EmptyRow], size: [Str]) -> Text {
+  var columns = List<List<Text>>()
+  for index, name in ["size", "cuff", "upper_arm", "length"] {
+    columns.push([name, size[index], ""])
+  }
+
+  for layout in layouts {
+    match layout {
+      :swap_columns(a, b) => columns.swap(a % columns.size, b % columns.size)
+      :other_column(at, name, cell) => columns.insert(at % (columns.size + 1), [name, cell, cell])
+    }
+  }
+
+  var lines = List.filled_by(3, row => columns.map(column => column[row]).join(","))
+  for empty in empty_rows {
+    cell = if empty.has_space { " " } else { "" }
+    lines.insert(empty.at % (lines.size + 1), cell + ",{cell}".repeat(empty.commas))
+  }
+
+  lines.join("\n")
+}
+
+test "a chart's layout never changes its sizes" (layouts: List<Layout>, rows: List<EmptyRow>) {
+  expect read(lay_out(layouts, rows, ["S", "20", "30.5", "44"])) == [
+    SleeveSize { name: "S", measurements: Measurements { cuff: 20, upper_arm: 30.5, length: 44 } },
+  ]
+}
+
+test "nor hides a half-written size" (layouts: List<Layout>, rows: List<EmptyRow>) {
+  no_name = "size: must be a name with no line breaks"
+  no_number = "is empty, but must be a number with at most 4 decimal places"
+  (size, mistake) = each(
+    (["S", "", "", ""], "cuff: {no_number}"),
+    (["", "20", "", ""], "{no_name}"),
+    (["", "", "30", ""], "{no_name}"),
+    (["", "", "", "44"], "{no_name}"),
+    (["S", "20", "30", ""], "length: {no_number}"),
+  )
+  chart = lay_out(layouts, rows, size)
+  index = chart.lines().find_where(line => line.split(',').any(c => c != "" and size.has(c)))
+    else panic("the size is missing")
+  expect refusal(chart) == "{mistake}, on line {index + 1}"
+}
+
 test "a mistake is reported with its place" {
   expect refusal(heading + "S,0,30,44") == "cuff: must be above 0, on line 2"
   expect refusal(heading + "S,20,30cm,44")
