@@ -34,6 +34,7 @@
 - Measurements and gauge are above 0, with at most four decimal places. There's no upper limit but
   what a number can hold, though every increase needs memory, and with `--compare` every row does.
 - The chart's columns may be in any order and any case, with a space for the underscore. Other
-  columns and empty rows are ignored.
+  columns and empty rows are ignored, and so is a row that has something only in other columns. The
+  headings are on the first row that isn't empty.
 - One mistake in the chart stops the whole run. That includes a blank or repeated size name, one with
   a control character, and a chart with no sizes.

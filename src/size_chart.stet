@@ -1,48 +1,102 @@
 // Reads the designer's size chart: a CSV file with the columns size, cuff, upper_arm and length.
 import csv
-import ./measurements { Measure, Measurements }
+import ./measurements { Measure, Measurements, Number }
 
 pub data SleeveSize { name: Text, measurements: Measurements }
 
 pub data BadChart { message: Text }
 
-type Name = Text
-  where not it.is_blank() and not it.chars.any(c => c.is_unsafe_to_print()),
-    "must be a name with no line breaks"
+// Where our four columns are, among the `count` that the chart has.
+data Columns { count: Int, size: Int, cuff: Int, upper_arm: Int, length: Int }
 
-data Row { size: Name, cuff: Measure, upper_arm: Measure, length: Measure }
-
-Row is csv.Csv
+const padding = ascii_set(" \t")
 
 // Returns the sizes in the chart's order.
 pub fn read(text: Str) -> List<SleeveSize> {
-  read_sizes(text) catch e {
-    fail match e {
-      BadChart(problem) => problem
-      csv.ParseError(problem) => BadChart { message: "{problem}" }
-      csv.RecordError(problem) => BadChart { message: "{problem}" }
-    }
-  }
+  read_sizes(text) catch csv.ParseError(problem) { fail BadChart { message: "{problem}" } }
 }
 
+// This finds its own columns, since csv.named_reader refuses rows and columns that we ignore.
 fn read_sizes(text: Str) -> List<SleeveSize> {
-  var reader = csv.named_reader(text, ',')
-  reader.rename_columns(heading => heading.trim().lower_ascii().replace(" ", "_"))
+  var reader = csv.reader(text, ',')
+  if not next_filled_row(edit reader) { fail no_sizes() }
+  columns = find_columns(reader)
 
   var sizes = List<SleeveSize>(), names = Set<Text>()
-  while reader.next() {
-    // A spreadsheet saves an empty row as a line of commas.
-    if reader.row.all(cell => cell.is_blank()) { continue }
-
-    Row { size, cuff, upper_arm, length } =
-      reader.decode<Row>(csv.RecordOptions { trim_cells: true })
-    if not names.add(size) {
-      fail BadChart { message: "size: {size} is listed twice, on line {reader.line}" }
+  while next_filled_row(edit reader) {
+    if reader.row.size != columns.count {
+      fail csv.ParseError { line: reader.line, kind: :wrong_cell_count }
     }
 
-    sizes.push(SleeveSize { name: size, measurements: Measurements { cuff, upper_arm, length } })
+    ours = [columns.size, columns.cuff, columns.upper_arm, columns.length]
+    if ours.all(column => reader.row[column].is_blank()) { continue }
+
+    name = read_name(reader, columns.size)
+    measurements = Measurements {
+      cuff: read_measure(reader, columns.cuff, "cuff"),
+      upper_arm: read_measure(reader, columns.upper_arm, "upper_arm"),
+      length: read_measure(reader, columns.length, "length"),
+    }
+
+    if not names.add(name) { fail mistake(reader, "size", "{name} is listed twice") }
+    sizes.push(SleeveSize { name, measurements })
   }
 
-  if sizes.is_empty() { fail BadChart { message: "the chart has no sizes" } }
+  if sizes.is_empty() { fail no_sizes() }
   sizes
 }
+
+// A spreadsheet saves an empty row as a line of commas.
+fn next_filled_row(edit reader: csv.Reader) -> Bool {
+  while reader.next() {
+    if reader.row.any(cell => not cell.is_blank()) { return true }
+  }
+
+  false
+}
+
+fn find_columns(reader: csv.Reader) -> Columns {
+  Columns {
+    count: reader.row.size,
+    size: find_column(reader, "size"),
+    cuff: find_column(reader, "cuff"),
+    upper_arm: find_column(reader, "upper_arm"),
+    length: find_column(reader, "length"),
+  }
+}
+
+fn find_column(reader: csv.Reader, name: Str) -> Int {
+  headings = reader.row.map(heading => heading.trim().lower_ascii().replace(" ", "_"))
+  if headings.count(heading => heading == name) > 1 {
+    fail mistake(reader, name, "two columns have this name")
+  }
+
+  headings.find(name) else fail mistake(reader, name, "there's no column with this name")
+}
+
+fn read_name(reader: csv.Reader, column: Int) -> Text {
+  name = reader.row[column].trim_chars(padding)
+  if name.is_blank() or name.chars.any(c => c.is_unsafe_to_print()) {
+    fail mistake(reader, "size", "must be a name with no line breaks")
+  }
+
+  name
+}
+
+fn read_measure(reader: csv.Reader, column: Int, heading: Str) -> Measure {
+  wanted = "must be a number with at most {Number.places} decimal places"
+  cell = reader.row[column].trim_chars(padding)
+  if cell.is_empty() { fail mistake(reader, heading, "is empty, but {wanted}") }
+
+  // Number.read would take a slip of the finger, such as 4e3, for 4,000.
+  if cell.lower_ascii().has('e') { fail mistake(reader, heading, wanted) }
+
+  number = Number.read(cell) else fail mistake(reader, heading, wanted)
+  Measure.of(number) else fail mistake(reader, heading, "must be above 0")
+}
+
+fn mistake(reader: csv.Reader, heading: Str, problem: Str) -> BadChart {
+  BadChart { message: "{heading}: {problem}, on line {reader.line}" }
+}
+
+fn no_sizes() -> BadChart { BadChart { message: "the chart has no sizes" } }

@@ -94,13 +94,19 @@ test "a mistake is reported with its place" {
     == "upper_arm: must be a number with at most 4 decimal places, on line 2"
   expect refusal(heading + "S,20,30,44.00001")
     == "length: must be a number with at most 4 decimal places, on line 2"
+  expect refusal(heading + "S,20,30,{each("4e3", "4E3")}")
+    == "length: must be a number with at most 4 decimal places, on line 2"
   expect refusal(heading + "S,20,30")
     == "a row has a different number of cells than the header, on line 2"
   expect refusal(heading + ",20,30,44") == "size: must be a name with no line breaks, on line 2"
   expect refusal(heading + "\"S\nM\",20,30,44")
     == "size: must be a name with no line breaks, on line 2"
   expect refusal("size,cuff,length\nS,20,44")
-    == "upper_arm: there's no column with this name, on line 2"
+    == "upper_arm: there's no column with this name, on line 1"
+  expect refusal("size,cuff,Cuff,upper_arm,length\nS,20,21,30,44")
+    == "cuff: two columns have this name, on line 1"
+  expect refusal(heading + "S,20,5,30,44")
+    == "a row has a different number of cells than the header, on line 2"
   expect refusal(heading + "S,20,30,44\nS,21,32,44") == "size: S is listed twice, on line 3"
   expect refusal(each("", heading)) == "the chart has no sizes"
 }
