@@ -111,6 +111,13 @@ test "a mistake is reported with its place" {
   expect refusal(each("", heading)) == "the chart has no sizes"
 }
 
+test "a name that only looks the same as another is a repeat too" {
+  expect refusal(heading + "S,20,30,44\nS\u{a0},22,34,44")
+    == "size: S\u{a0} is listed twice, on line 3"
+  expect refusal(heading + "B\u{e9}b\u{e9},20,30,44\nBe\u{301}be\u{301},22,34,44")
+    == "size: Be\u{301}be\u{301} is listed twice, on line 3"
+}
+
 test "damage to a chart never causes a panic" (position: u8, replacement: Char) {
   chart = heading + "S,20,30.5,44\n\"M\",22,34,45\n"
   at = Int(position) % chart.size
