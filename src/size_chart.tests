@@ -118,6 +118,44 @@ test "a name that only looks the same as another is a repeat too" {
     == "size: Be\u{301}be\u{301} is listed twice, on line 3"
 }
 
+// What a reader sees, and two ways that a file can spell it.
+table Glyph  | usual: Str | pasted: Str {
+  letter_e   | "e"        | "e\u{200b}"
+  accented_e | "\u{e9}"   | "e\u{301}"
+  capital_e  | "E"        | "\u{ad}E"
+  two        | "2"        | "2\u{2060}"
+  squared    | "\u{b2}"   | "\u{feff}\u{b2}"
+  gap_and_x  | " x"       | "\u{a0}x"
+  gap_and_y  | " y"       | " \u{202f}y"
+}
+
+type Glyphs = List<Glyph> where it.size <= 3
+
+type Unseen = Text
+  where it == "" or it == " " or it == "\u{a0}" or it == "\u{3000}" or it == "\u{ad}"
+
+test "two names are a repeat just when they look the same" (
+  first: Glyphs,
+  other: Glyphs,
+  before: Unseen,
+  after: Unseen,
+) {
+  second = each(first, other)
+  typed = "S" + first.map(glyph => glyph.usual).join("")
+  pasted = "{before}S{second.map(glyph => glyph.pasted).join("")}{after}"
+  chart = "{heading}{typed},20,30,44\n{pasted},22,34,44"
+  if first == second {
+    expect refusal(chart) == "size: {pasted.trim()} is listed twice, on line 3"
+  } else {
+    expect read(chart).map(size => size.name) == [typed, pasted.trim()]
+  }
+}
+
+test "a name that can't be seen is blank" (before: Unseen, after: Unseen) {
+  expect refusal("{heading}{before}{after},20,30,44")
+    == "size: must be a name with no line breaks, on line 2"
+}
+
 test "damage to a chart never causes a panic" (position: u8, replacement: Char) {
   chart = heading + "S,20,30.5,44\n\"M\",22,34,45\n"
   at = Int(position) % chart.size
