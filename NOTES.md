@@ -38,3 +38,5 @@
   headings are on the first row that isn't empty.
 - One mistake in the chart stops the whole run. That includes a blank or repeated size name, one with
   a control character, and a chart with no sizes.
+- A name is repeated if it differs from another only in its kind or number of spaces, in invisible
+  characters or in how an accent is stored. Case counts, so "6m" and "6M" are two sizes.

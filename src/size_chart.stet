@@ -1,5 +1,6 @@
 // Reads the designer's size chart: a CSV file with the columns size, cuff, upper_arm and length.
 import csv
+import unicode
 import ./measurements { Measure, Measurements, Number }
 
 pub data SleeveSize { name: Text, measurements: Measurements }
@@ -38,7 +39,7 @@ fn read_sizes(text: Str) -> List<SleeveSize> {
       length: read_measure(reader, columns.length, "length"),
     }
 
-    if not names.add(name) { fail mistake(reader, "size", "{name} is listed twice") }
+    if not names.add(as_seen(name)) { fail mistake(reader, "size", "{name} is listed twice") }
     sizes.push(SleeveSize { name, measurements })
   }
 
@@ -76,11 +77,21 @@ fn find_column(reader: csv.Reader, name: Str) -> Int {
 
 fn read_name(reader: csv.Reader, column: Int) -> Text {
   name = reader.row[column].trim_chars(padding)
-  if name.is_blank() or name.chars.any(c => c.is_unsafe_to_print()) {
+  if as_seen(name).is_empty() or name.chars.any(c => c.is_unsafe_to_print()) {
     fail mistake(reader, "size", "must be a name with no line breaks")
   }
 
   name
+}
+
+// Returns the same text for names that a reader couldn't tell apart on the page.
+fn as_seen(name: Str) -> Text {
+  var visible = ""
+  for c in name.chars {
+    if not unicode.is_default_ignorable(c) { visible.push_char(c) }
+  }
+
+  unicode.words(unicode.nfc(visible)).join(" ")
 }
 
 fn read_measure(reader: csv.Reader, column: Int, heading: Str) -> Measure {
