@@ -1,3 +1,4 @@
+import glue
 import ./calculator { Counts, OldCalculator }
 import ./knitter { knit }
 import ./measurements { Measure, Measurements, Number }
@@ -23,6 +24,18 @@ test "a wrong old shaping withholds only the comparison" {
   message = "No comparison: the old shaping has a different number of rows."
   expect write(worsted, [medium], with_comparison: true)
     == [Section { name: "M", text: "{plain[0].text}\n{message}\n", problem: message }]
+}
+
+test "Python's message can't pass for a part of the pattern" {
+  error = glue.LibraryError { message: "bad\n\nSize L\nCast on 9 sts\u{1b}[2J" }
+  shown = "the old calculator failed: bad\u{fffd}\u{fffd}Size L\u{fffd}Cast on 9 sts\u{fffd}[2J.\n"
+  words = write(worsted, [medium], with_comparison: false)[0].text
+
+  OldCalculator.size_sleeve.answer_next(error)
+  expect write(worsted, [medium], with_comparison: true)[0].text == "No instructions: {shown}"
+  OldCalculator.stitch_counts.answer_next(error)
+  expect write(worsted, [medium], with_comparison: true)[0].text
+    == "{words}\nNo comparison: {shown}"
 }
 
 fn half_centimeters(count: Int) -> Measure { Number.units(count * 5_000) }
