@@ -60,7 +60,14 @@ spec fn is_section_for(
   }
 
   has_no_answer = has_failed or not sizing.is_countable(gauge, size.measurements)
-  section.name == size.name and (follows_answer or (has_no_answer and is_withheld(section)))
+  section.name == size.name
+    and (follows_answer or (has_no_answer and is_withheld(section)))
+    and is_one_line(section.problem else "")
+}
+
+// Says that the text has no line break, escape or other ASCII control character.
+spec fn is_one_line(text: Str) -> Bool {
+  every byte in text.bytes { byte >= ' ' and byte != 127 }
 }
 
 spec fn is_right_for(section: Section, counts: Counts, fits: Bool, with_comparison: Bool) -> Bool {
