@@ -30,6 +30,7 @@
 - A size gets one reason. A cuff that's too narrow is reported before too few rows.
 - If the old shaping breaks rule 4, the reason replaces that size's table, and its instructions stay.
 - Each reason for withholding something is repeated on standard error, unless the output was lost.
+- A reason shows each line break or other control character in Python's message as U+FFFD.
 - A repeat in brackets has at most three increase rows.
 - Measurements and gauge are above 0, with at most four decimal places. There's no upper limit but
   what a number can hold, though every increase needs memory, and with `--compare` every row does.

@@ -1,4 +1,5 @@
 // Writes the sleeves of a pattern, with a section for each size.
+import printf
 import ./calculator { Counts, OldCalculator }
 import ./comparison
 import ./instructions
@@ -25,14 +26,14 @@ fn write_size(gauge: Gauge, size: SleeveSize, with_comparison: Bool) -> Section 
   claim is_section_for(result, gauge, size, with_comparison)
 
   sleeve = sizing.size_sleeve(gauge, size.measurements) catch reason {
-    return with_problem(size, "", "No instructions: {reason}.")
+    return with_problem(size, "", "No instructions: {one_line("{reason}")}.")
   }
 
   words = instructions.write(sleeve)
   if not with_comparison { return Section { name: size.name, text: words } }
 
   compared = comparison.compare(sleeve) catch reason {
-    return with_problem(size, "{words}\n", "No comparison: {reason}.")
+    return with_problem(size, "{words}\n", "No comparison: {one_line("{reason}")}.")
   }
 
   Section { name: size.name, text: "{words}\n{compared.side_by_side()}" }
@@ -41,6 +42,9 @@ fn write_size(gauge: Gauge, size: SleeveSize, with_comparison: Bool) -> Section 
 fn with_problem(size: SleeveSize, text: Str, problem: Str) -> Section {
   Section { name: size.name, text: "{text}{problem}\n", problem }
 }
+
+// A reason may quote Python, whose line breaks would make it look like a part of the pattern.
+fn one_line(reason: Str) -> Text { printf.replace_control_chars(reason) }
 
 // Says that the section is right for what Python answered when it was asked about this size.
 spec fn is_section_for(
