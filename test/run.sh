@@ -56,6 +56,8 @@ def size_sleeve(*arguments):
         raise ValueError("out of yarn")
     if cuff == 23:
         os._exit(0)
+    if cuff == 24:
+        return Sizing(48.5, 68, 120)
     return working_size_sleeve(*arguments)
 PYTHON
 
@@ -68,6 +70,11 @@ test "$(grep -c '^Cast on' out)" = 1
 # If Python's process dies, no part of a pattern is left to be mistaken for the whole.
 echo 'Fatal,23,34,43' >> failing.csv
 expect_exit 101 "$broken_program" $gauge failing.csv
+test ! -s out
+
+# The same goes for a count that isn't whole, which mustn't be rounded to one that fits.
+printf 'size,cuff,upper_arm,length\nS,20,30,43\nHalf,24,34,43\n' > fraction.csv
+expect_exit 101 "$broken_program" $gauge fraction.csv
 test ! -s out
 
 expect_exit 2 "$PROGRAM" $gauge missing
