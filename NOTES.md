@@ -5,9 +5,17 @@
   went at the cuff. Ours rounds the interval between increases up, and works the increases that no
   longer fit on the first free right-side rows.
 - **Where does the shaping start?** We put the first increase on row 1, just above the cuff, which
-  leaves a straight stretch below the underarm. So a size's length doesn't include its cuff.
+  leaves a straight stretch below the underarm. So a size's length doesn't include its cuff. With
+  few increases that stretch is long: a single pair is added on row 1, and the rest is straight.
 - **What about a sleeve that narrows toward the top?** The spec has only increases, so such a size
-  is withheld, with that reason.
+  is withheld, with that reason. That goes by the rounded counts, so one that narrows by a stitch or
+  less is worked straight.
+- **Should there be a largest sleeve?** The spec gives none, so we have none. A million rows take
+  under a second, but a size with billions of increases, or of rows with `--compare`, fills the
+  memory, and can cost every size its instructions. With a limit, only that size would be withheld.
+- **Should `--compare` refuse an old shaping that's wrong in the middle?** When the increases don't
+  divide evenly, only its ends are checked, and the table shows the rest as Python gave it. If the
+  old module were changed to increase on a wrong-side row, that would only be marked as a difference.
 
 ## Rules that must always hold
 1. If I follow the words, I have the stated stitches after every line, and I finish on the size's
