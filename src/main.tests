@@ -60,6 +60,73 @@ test "a size that narrows is withheld" with scenarios {
   })
 }
 
+// At this gauge, a centimeter is two stitches or two rows.
+const square = "--stitches 20 --rows 20 --over 10"
+
+fn too_long(rows: Int) -> Text {
+  "No instructions: the sleeve is too long: it may have at most 10000 rows, and has {rows}.\n"
+}
+
+test "a size that rounds to 10,000 rows gets its instructions" with scenarios {
+  with_chart("Longest,20,30,5000.4\n", () => {
+    expect run_command("{square} chart.csv") == CommandResult {
+      stdout: instructions.key + """
+
+        Size Longest
+        Cast on 40 sts and work the cuff, ending with a WS row.
+        Rows 1-10000: [Inc row, 999 rows straight] 10 times. (60 sts)
+        You have 60 sts at the underarm, 10000 rows above the cuff.
+
+        """,
+    }
+  })
+}
+
+test "a longer size is withheld, and has no table" with scenarios {
+  compare = each("", "--compare ")
+  message = too_long(10_002)
+  with_chart("Tapered,20,30,5000.5\nStraight,20,20,5000.5\n", () => {
+    expect run_command("{square} {compare}chart.csv") == CommandResult {
+      exit_code: 1,
+      stdout: "{instructions.key}\nSize Tapered\n{message}\nSize Straight\n{message}",
+      stderr: "sleeves: size Tapered: {message}sleeves: size Straight: {message}",
+    }
+  })
+}
+
+test "a long size with something else wrong is told that" with scenarios {
+  (size, reason) = each(
+    (
+      "20,7000,6000",
+      "too few rows: adding 13960 stitches in pairs on right-side rows takes 13960 rows, and this size has 12000",
+    ),
+    ("1,30,6000", "the cuff is too narrow: it needs at least 3 stitches, and has 2"),
+    ("30,20,6000", "the upper arm (40 sts) is narrower than the cuff (60 sts)"),
+  )
+  with_chart("M,{size}\n", () => {
+    expect run_command("{square} chart.csv") == CommandResult {
+      exit_code: 1,
+      stdout: "{instructions.key}\nSize M\nNo instructions: {reason}.\n",
+      stderr: "sleeves: size M: No instructions: {reason}.\n",
+    }
+  })
+}
+
+test "no size is too wide" with scenarios {
+  with_chart("Wide,50000,50010,50\n", () => {
+    expect run_command("{square} chart.csv") == CommandResult {
+      stdout: instructions.key + """
+
+        Size Wide
+        Cast on 100000 sts and work the cuff, ending with a WS row.
+        Rows 1-100: [Inc row, 9 rows straight] 10 times. (100020 sts)
+        You have 100020 sts at the underarm, 100 rows above the cuff.
+
+        """,
+    }
+  })
+}
+
 test "if the old sizing fails, only that size is withheld" with scenarios {
   message = "No instructions: the old calculator failed: out of yarn.\n"
   with_chart("S,20,30,43\nBad,21,32,43\nM,22,34,40\n", () => {
