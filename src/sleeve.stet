@@ -12,6 +12,8 @@ pub type Sleeve { pub readonly cast_on: Int, pub readonly top: Int, pub readonly
   claim @rows > 0 and @rows % 2 == 0
   // There's a right-side row for each pair.
   claim (@top - @cast_on) / 2 <= @rows / 2
+  // The time and memory that shaping takes grow with the rows, so one size can't starve the others.
+  claim @rows <= 10_000
 
 pub type Unknittable =
   | cuff_too_narrow(cast_on: Int)
