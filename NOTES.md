@@ -1,21 +1,7 @@
 # Notes
 
 ## Open questions
-- **How exactly did the old calculator bunch its increases?** The spec only says that the leftovers
-  went at the cuff. Ours rounds the interval between increases up, and works the increases that no
-  longer fit on the first free right-side rows.
-- **Where does the shaping start?** We put the first increase on row 1, just above the cuff, which
-  leaves a straight stretch below the underarm. So a size's length doesn't include its cuff. With
-  few increases that stretch is long: a single pair is added on row 1, and the rest is straight.
-- **What about a sleeve that narrows toward the top?** The spec has only increases, so such a size
-  is withheld, with that reason. That goes by the rounded counts, so one that narrows by a stitch or
-  less is worked straight.
-- **Should there be a largest sleeve?** The spec gives none, so we have none. A million rows take
-  under a second, but a size with billions of increases, or of rows with `--compare`, fills the
-  memory, and can cost every size its instructions. With a limit, only that size would be withheld.
-- **Should `--compare` refuse an old shaping that's wrong in the middle?** When the increases don't
-  divide evenly, only its ends are checked, and the table shows the rest as Python gave it. If the
-  old module were changed to increase on a wrong-side row, that would only be marked as a difference.
+None.
 
 ## Rules that must always hold
 1. If I follow the words, I have the stated stitches after every line, and I finish on the size's
@@ -25,23 +11,33 @@
 4. The old and new shaping start and finish on the same counts, and match on every row when the
    increases divide evenly.
 5. If a size has too few rows for its increases, I'm told so, and get no instructions for it. Every
-   size that can be knitted still gets its own.
+   size that can be knitted, in at most 10,000 rows, still gets its own.
 6. I never get instructions from counts that don't fit my gauge and measurements.
+7. However large one size's measurements are, once the chart is read I promptly get the instructions
+   for every other size that can be knitted.
 
 ## Other rules
 - The old sizing rounds the cuff to the nearest stitch, the stitches to add to the nearest pair, and
   the rows to the nearest even number. A tie rounds up. "Too few rows" goes by these rounded counts.
+- The old shaping rounds the interval between increases up, and works the increases that no longer
+  fit on the first free right-side rows.
+- The first increase is on row 1, just above the cuff, however few increases there are.
+- A sleeve that narrows toward the top is withheld, with that reason. That goes by the rounded
+  counts, so one that narrows by a stitch or less is worked straight.
 - The increases "divide evenly" when their pairs divide the number of right-side rows, or there are
   none. A sleeve with none is worked straight.
 - A size is also withheld if it has no rows, or fewer than 3 stitches at the cuff, which an increase
   row needs. A withheld size has no comparison either.
-- A size gets one reason. A cuff that's too narrow is reported before too few rows.
+- A size gets one reason. A cuff that's too narrow is reported before too few rows, and every
+  other reason for withholding instructions before a sleeve that's too long.
+- When the increases don't divide evenly, the table shows the old counts between the ends just as
+  the old calculator gives them, even an increase on a wrong-side row.
 - If the old shaping breaks rule 4, the reason replaces that size's table, and its instructions stay.
 - Each reason for withholding something is repeated on standard error, unless the output was lost.
 - A reason shows each line break or other control character in Python's message as U+FFFD.
 - A repeat in brackets has at most three increase rows.
-- Measurements and gauge are above 0, with at most four decimal places. There's no upper limit but
-  what a number can hold, though every increase needs memory, and with `--compare` every row does.
+- Measurements and gauge are above 0, with at most four decimal places. Only a sleeve's rows have a
+  limit. Its stitches may be as many as a number can hold.
 - The chart's columns may be in any order and any case, with a space for the underscore. Other
   columns and empty rows are ignored, and so is a row that has something only in other columns. The
   headings are on the first row that isn't empty.

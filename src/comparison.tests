@@ -19,7 +19,9 @@ test "the real Python module agrees on every sleeve of up to 200 rows" {
 }
 
 test "and on longer ones that divide evenly" (pairs: u8, spare_rows: u8) {
-  compared = compare(sleeve(Int(pairs) + 1, 2 * (Int(pairs) + 1) * (Int(spare_rows) + 1)))
+  increases = Int(pairs) + 1
+  longest_interval = 5_000 / increases
+  compared = compare(sleeve(increases, 2 * increases * (Int(spare_rows) % longest_interval + 1)))
   expect compared.old_counts == compared.new_counts
 }
 

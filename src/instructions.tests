@@ -33,8 +33,15 @@ test "a knitter who follows the words makes every sleeve of up to 200 rows" {
   }
 }
 
-test "and longer ones" (extra_stitches: u16, pairs: u8, spare_rows: u16) {
-  expect_words_to_make(3 + Int(extra_stitches), pairs, 2 * (Int(pairs) + spare_rows + 1))
+type Pairs = Int where 0 <= it <= 5_000
+type RightSideRows = Int where 1 <= it <= 5_000
+
+test "and longer ones" (extra_stitches: u16, pairs: Pairs, right_side_rows: RightSideRows) {
+  expect_words_to_make(3 + Int(extra_stitches), pairs % (right_side_rows + 1), 2 * right_side_rows)
+}
+
+test "and the longest" {
+  expect_words_to_make(41, each(0, 1, 3_089, 4_999, 5_000), 10_000)
 }
 
 test "the narrowest cuff has room for the key's increase row" { expect_words_to_make(3, 2, 4) }

@@ -1,6 +1,6 @@
 // These tests run the real main, and the real Python module, on a simulated machine.
 import glue
-import server/scenarios { CommandResult, run_command }
+import server/scenarios { CommandResult, run_command, write_file }
 import ./calculator { Counts, OldCalculator }
 import ./instructions
 import ./knitter { knit }
@@ -90,6 +90,27 @@ test "a longer size is withheld, and has no table" with scenarios {
       exit_code: 1,
       stdout: "{instructions.key}\nSize Tapered\n{message}\nSize Straight\n{message}",
       stderr: "sleeves: size Tapered: {message}sleeves: size Straight: {message}",
+    }
+  })
+}
+
+test "a barcode in one size costs no other size its instructions" with scenarios {
+  compare = each("", "--compare ")
+  upper_arm = each("34", "5012345678900")
+  message = too_long(15_037_037_036_700)
+  command = "--stitches 22 --rows 30 --over 10 {compare}chart.csv"
+  with_chart("S,20,30,43\nDoll,2,3,1.3\n", () => {
+    usual = run_command(command)
+    expect usual.exit_code == 0 and usual.stdout.count("\nCast on") == 2
+
+    write_file(
+      "chart.csv",
+      "size,cuff,upper_arm,length\nS,20,30,43\nM,22,{upper_arm},5012345678900\nDoll,2,3,1.3\n",
+    )
+    expect run_command(command) == CommandResult {
+      exit_code: 1,
+      stdout: usual.stdout.replace("\nSize Doll", "\nSize M\n{message}\nSize Doll"),
+      stderr: "sleeves: size M: {message}",
     }
   })
 }

@@ -6,7 +6,7 @@ import ./instructions
 import ./measurements { Gauge }
 import ./size_chart { SleeveSize }
 import ./sizing
-import ./sleeve { Sleeve, has_too_few_rows, is_knittable }
+import ./sleeve { Sleeve, has_too_few_rows, is_knittable, is_too_long }
 
 // What goes under one size's name. If something was withheld, `problem` says why, as the text does.
 pub data Section { name: Text, text: Text, problem: Text? = none }
@@ -77,6 +77,7 @@ spec fn is_one_line(text: Str) -> Bool {
 spec fn is_right_for(section: Section, counts: Counts, fits: Bool, with_comparison: Bool) -> Bool {
   if fits and is_knittable(counts) { return has_instructions(section, counts, with_comparison) }
   if fits and has_too_few_rows(counts) { return says_too_few_rows(section, counts) }
+  if fits and is_too_long(counts) { return says_too_long(section, counts) }
   is_withheld(section)
 }
 
@@ -99,4 +100,12 @@ spec fn says_too_few_rows(section: Section, counts: Counts) -> Bool {
   added = counts.top - counts.cast_on
   reason = "too few rows: adding {added} stitches in pairs on right-side rows takes {added} rows"
   is_withheld(section) and problem == "No instructions: {reason}, and this size has {counts.rows}."
+}
+
+spec fn says_too_long(section: Section, counts: Counts) -> Bool {
+  problem = section.problem else return false
+
+  // The limit is a number here, as in the code, since the prover doesn't work out its digits.
+  reason = "the sleeve is too long: it may have at most {10_000} rows"
+  is_withheld(section) and problem == "No instructions: {reason}, and has {counts.rows}."
 }

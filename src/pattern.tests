@@ -38,6 +38,12 @@ test "Python's message can't pass for a part of the pattern" {
     == "{words}\nNo comparison: {shown}"
 }
 
+test "no measurements cost another size its section" (mistyped: Measurements, compare: Bool) {
+  alone = write(worsted, [medium], compare)[0]
+  sections = write(worsted, [SleeveSize { ..medium, measurements: mistyped }, medium], compare)
+  expect sections[1] == alone and alone.problem is none
+}
+
 fn half_centimeters(count: Int) -> Measure { Number.units(count * 5_000) }
 
 // At this gauge, half a centimeter is one stitch or one row.

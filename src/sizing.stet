@@ -1,7 +1,7 @@
 // Asks the old calculator for a size's counts, and checks them before anything relies on them.
 import ./calculator { Counts, OldCalculator }
 import ./measurements { Gauge, Measure, Measurements, Number }
-import ./sleeve { Sleeve, Unknittable, has_counts, has_too_few_rows, is_knittable }
+import ./sleeve { Sleeve, Unknittable, has_counts, has_too_few_rows, is_knittable, is_too_long }
 
 pub type SizingError = too_large | calculator_failed(message: Text) | miscounted(Counts)
 
@@ -33,6 +33,13 @@ pub fn size_sleeve(gauge: Gauge, measurements: Measurements) -> Sleeve {
       fails Unknittable.too_few_rows(pairs, rows)
         and 2 * pairs == counts.top - counts.cast_on
         and rows == counts.rows
+    }
+  }
+
+  // So is a sleeve that's too long.
+  claim every OldCalculator.size_sleeve(_, _) returned counts {
+    if fits(counts, gauge, measurements) and is_too_long(counts) {
+      fails Unknittable.too_long(rows) and rows == counts.rows
     }
   }
 

@@ -7,6 +7,8 @@ import ./calculator { Counts }
 // An increase row has an edge stitch at each end, and needs a stitch between its two increases.
 const fewest_stitches = 3
 
+const most_rows = 10_000
+
 pub type Sleeve { pub readonly cast_on: Int, pub readonly top: Int, pub readonly rows: Int }
   claim 3 <= @cast_on <= @top and (@top - @cast_on) % 2 == 0
   claim @rows > 0 and @rows % 2 == 0
@@ -22,6 +24,7 @@ pub type Unknittable =
   | too_few_rows(pairs: Int, rows: Int)
   | no_rows
   | odd_rows(rows: Int)
+  | too_long(rows: Int)
 
 pub fn Sleeve.new(counts: Counts) -> Sleeve {
   claim succeeds == is_knittable(counts)
@@ -30,6 +33,9 @@ pub fn Sleeve.new(counts: Counts) -> Sleeve {
   claim if fails Unknittable.too_few_rows(pairs, rows) {
     2 * pairs == counts.top - counts.cast_on and rows == counts.rows
   }
+
+  claim is_too_long(counts) == (fails Unknittable.too_long(_))
+  claim if fails Unknittable.too_long(rows) { rows == counts.rows }
 
   Counts { cast_on, top, rows } = counts
   if cast_on < fewest_stitches { fail Unknittable.cuff_too_narrow(cast_on) }
@@ -40,16 +46,22 @@ pub fn Sleeve.new(counts: Counts) -> Sleeve {
   pairs = (top - cast_on) / 2
   if pairs > rows / 2 { fail Unknittable.too_few_rows(pairs, rows) }
   if rows == 0 { fail Unknittable.no_rows }
+  if rows > most_rows { fail Unknittable.too_long(rows) }
   Sleeve { cast_on, top, rows }
 }
 
 // Each pair of stitches takes a right-side row and the wrong-side row after it.
 pub spec fn is_knittable(counts: Counts) -> Bool {
-  is_in_pairs(counts) and counts.rows > 0 and counts.top - counts.cast_on <= counts.rows
+  is_in_pairs(counts) and 0 < counts.rows <= 10_000 and counts.top - counts.cast_on <= counts.rows
 }
 
 pub spec fn has_too_few_rows(counts: Counts) -> Bool {
   is_in_pairs(counts) and counts.top - counts.cast_on > counts.rows
+}
+
+// Says that the length is all that's wrong.
+pub spec fn is_too_long(counts: Counts) -> Bool {
+  is_in_pairs(counts) and counts.rows > 10_000 and counts.top - counts.cast_on <= counts.rows
 }
 
 // Says that a wide enough cuff grows by whole pairs of stitches, over whole pairs of rows.
@@ -80,6 +92,8 @@ pub Unknittable is Shown {
           + "{2 * pairs} rows, and this size has {rows}"
       :no_rows => "the sleeve is too short to have any rows"
       :odd_rows(rows) => "the rows ({rows}) don't end with a wrong-side row"
+      :too_long(rows) =>
+        "the sleeve is too long: it may have at most {most_rows} rows, and has {rows}"
     }
   }
 }

@@ -10,6 +10,20 @@ test "a narrow cuff is reported before too few rows" {
   expect sleeve(2, 62, 20) fails :cuff_too_narrow(2)
 }
 
+test "a sleeve may have 10,000 rows, but no more" {
+  expect sleeve(40, 10_040, 10_000).pairs() == 5_000
+  expect sleeve(40, 40, 10_002) fails :too_long(10_002)
+  expect sleeve(40, 10_042, 10_002) fails :too_long(10_002)
+}
+
+test "every other reason is reported before too long" {
+  expect sleeve(2, 10, 10_002) fails :cuff_too_narrow(2)
+  expect sleeve(40, 38, 10_002) fails :narrows(40, 38)
+  expect sleeve(40, 43, 10_002) fails :unpaired(3)
+  expect sleeve(40, 44, 10_001) fails :odd_rows(10_001)
+  expect sleeve(40, 10_044, 10_002) fails :too_few_rows(5_002, 10_002)
+}
+
 test "a sleeve needs no increases" { expect sleeve(3, 3, 2).pairs() == 0 }
 
 test "other counts that can't be knitted are refused, each with its reason" {

@@ -83,15 +83,34 @@ expect_text err 'no such file or folder'
 expect_exit 0 "$PROGRAM" --help
 expect_text out usage
 
-# Nothing limits a chart's size, so try one far beyond any garment: 1,000 sizes and a 1 km sleeve.
+# However large a size is, the others are printed promptly. The last three are as large as a chart
+# can hold.
+most=922337203685477.5807
+cat > mistyped.csv <<CHART
+size,cuff,upper_arm,length
+Long,22,34,5012345678900
+Steep,22,5012345678900,5012345678900
+S,20,30,43
+Longest,22,34,$most
+Steepest,22,$most,$most
+Widest,$most,$most,43
+CHART
+for compare in '' --compare; do
+  expect_exit 1 timeout 10 "$PROGRAM" $gauge $compare mistyped.csv
+  expect_text out 'You have 60 sts at the underarm'
+  expect_text out 'You have 1844674407370955 sts at the underarm'
+  test "$(grep -c '^No instructions: the sleeve is too long' out)" = 4
+done
+
+# Nothing limits the number of sizes, so try 1,000, and the longest sleeve with the most increases.
 {
   echo 'size,cuff,upper_arm,length'
   seq 1000 | sed 's/$/,22,34,43/'
-  echo 'Long,20,30001,100000'
+  echo 'Long,20,5020,3571.5'
 } > large.csv
 expect_exit 0 "$PROGRAM" $gauge --compare large.csv
-expect_text out 'You have 60002 sts at the underarm, 280000 rows above the cuff.'
-expect_text out '280000  WS    60002  60002'
+expect_text out 'You have 10040 sts at the underarm, 10000 rows above the cuff.'
+expect_text out '10000  WS    10040  10040'
 test "$(grep -c '^Old and new' out)" = 1001
 
 # That's far more than a pipe holds, so a reader that stops early ends the program, quietly.
