@@ -197,6 +197,15 @@ test "a mistake in the input gives no instructions at all" with scenarios {
   })
 }
 
+test "a name can't clear the screen" with scenarios {
+  with_chart("S\u{1b}[2J,20,30,43\n", () => {
+    expect run_command("--stitches 22 --rows 30 --over 10 chart.csv") == CommandResult {
+      exit_code: 2,
+      stderr: "sleeves: size: must be a name with no line breaks, on line 2\n",
+    }
+  })
+}
+
 test "every part of the gauge has to be given, and above 0" with scenarios {
   with_chart("S,20,30,43\n", () => {
     for gauge in ["--stitches 20 --rows 28", "--stitches 20 --rows 28 --over 0"] {

@@ -156,6 +156,21 @@ test "a name that can't be seen is blank" (before: Unseen, after: Unseen) {
     == "size: must be a name with no line breaks, on line 2"
 }
 
+test "a name with a control character anywhere in it is refused" {
+  // These are ASCII's and Latin-1's controls, the line and paragraph separators and two that
+  // reverse the text.
+  code = each(each(0..32), each(127..160), 0x2028, 0x2029, 0x202e, 0x2067)
+  control = Char.of(u32(code)) else panic("expected a character")
+  name = each("{control}SM", "S{control}M", "SM{control}")
+  chart = "{heading}\"{name}\",20,30,44"
+  if control == '\t' and name != "S\tM" {
+    // A tab around a name is only padding.
+    expect read(chart) == read(heading + "SM,20,30,44")
+  } else {
+    expect refusal(chart) == "size: must be a name with no line breaks, on line 2"
+  }
+}
+
 test "damage to a chart never causes a panic" (position: u8, replacement: Char) {
   chart = heading + "S,20,30.5,44\n\"M\",22,34,45\n"
   at = Int(position) % chart.size
