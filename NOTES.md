@@ -15,6 +15,7 @@ None.
 6. I never get instructions from counts that don't fit my gauge and measurements.
 7. However large one size's measurements are, once the chart is read I promptly get the instructions
    for every other size that can be knitted.
+8. No name that's printed is blank or has a control character.
 
 ## Other rules
 - The old sizing rounds the cuff to the nearest stitch, the stitches to add to the nearest pair, and

@@ -4,12 +4,12 @@ import ./calculator { Counts, OldCalculator }
 import ./comparison
 import ./instructions
 import ./measurements { Gauge }
-import ./size_chart { SleeveSize }
+import ./size_chart { Name, SleeveSize }
 import ./sizing
 import ./sleeve { Sleeve, has_too_few_rows, is_knittable, is_too_long }
 
 // What goes under one size's name. If something was withheld, `problem` says why, as the text does.
-pub data Section { name: Text, text: Text, problem: Text? = none }
+pub data Section { name: Name, text: Text, problem: Text? = none }
 
 pub fn write(gauge: Gauge, sizes: [SleeveSize], with_comparison: Bool) -> List<Section> {
   // Every size has its own section, in the chart's order, whatever becomes of the others.

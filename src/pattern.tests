@@ -2,20 +2,18 @@ import glue
 import ./calculator { Counts, OldCalculator }
 import ./knitter { knit }
 import ./measurements { Measure, Measurements, Number }
+import ./size_chart
 
 const worsted = Gauge { stitches: 20, rows: 28, over: 10 }
 
-const medium = SleeveSize {
-  name: "M",
-  measurements: Measurements { cuff: 22, upper_arm: 34, length: 40 },
-}
+const medium = size_chart.read("size,cuff,upper_arm,length\nM,22,34,40")[0]
 
 test "wrong counts from Python withhold the instructions" {
   OldCalculator.size_sleeve.answer_next(Counts { cast_on: 44, top: 88, rows: 112 })
   message = "No instructions: the old calculator's counts (44 to 88 sts over 112 rows) don't fit "
     + "the measurements."
   expect write(worsted, [medium], with_comparison: true)
-    == [Section { name: "M", text: "{message}\n", problem: message }]
+    == [Section { name: medium.name, text: "{message}\n", problem: message }]
 }
 
 test "a wrong old shaping withholds only the comparison" {
@@ -23,7 +21,7 @@ test "a wrong old shaping withholds only the comparison" {
   OldCalculator.stitch_counts.answer_next([44, 68])
   message = "No comparison: the old shaping has a different number of rows."
   expect write(worsted, [medium], with_comparison: true)
-    == [Section { name: "M", text: "{plain[0].text}\n{message}\n", problem: message }]
+    == [Section { name: medium.name, text: "{plain[0].text}\n{message}\n", problem: message }]
 }
 
 test "Python's message can't pass for a part of the pattern" {
@@ -58,7 +56,7 @@ test "the printed words and table describe one sleeve" (cuff: u8, pairs: u8, hal
   }
 
   gauge = Gauge { stitches: 20, rows: 20, over: 10 }
-  section = write(gauge, [SleeveSize { name: "M", measurements }], with_comparison: true)[0]
+  section = write(gauge, [SleeveSize { ..medium, measurements }], with_comparison: true)[0]
   parts = section.text.split_text("\n\n").list()
   words = parts[0]
   if top - cast_on > rows {

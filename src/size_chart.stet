@@ -3,7 +3,14 @@ import csv
 import unicode
 import ./measurements { Measure, Measurements, Number }
 
-pub data SleeveSize { name: Text, measurements: Measurements }
+// What a size is printed under. Only this module can make one.
+pub type Name { pub readonly text: Text }
+  // It's never blank, nor just spaces and invisible characters such as a soft hyphen.
+  claim @text.chars.any(c => not c.is_space() and not unicode.is_default_ignorable(c))
+  // It has no control character, which could add a line to the pattern or clear the screen.
+  claim not @text.chars.any(c => c.is_unsafe_to_print())
+
+pub data SleeveSize { name: Name, measurements: Measurements }
 
 pub data BadChart { message: Text }
 
@@ -39,7 +46,10 @@ fn read_sizes(text: Str) -> List<SleeveSize> {
       length: read_measure(reader, columns.length, "length"),
     }
 
-    if not names.add(as_seen(name)) { fail mistake(reader, "size", "{name} is listed twice") }
+    if not names.add(as_seen(name.text)) {
+      fail mistake(reader, "size", "{name.text} is listed twice")
+    }
+
     sizes.push(SleeveSize { name, measurements })
   }
 
@@ -75,13 +85,14 @@ fn find_column(reader: csv.Reader, name: Str) -> Int {
   headings.find(name) else fail mistake(reader, name, "there's no column with this name")
 }
 
-fn read_name(reader: csv.Reader, column: Int) -> Text {
+fn read_name(reader: csv.Reader, column: Int) -> Name {
   name = reader.row[column].trim_chars(padding)
-  if as_seen(name).is_empty() or name.chars.any(c => c.is_unsafe_to_print()) {
+  is_invisible = name.chars.all(c => c.is_space() or unicode.is_default_ignorable(c))
+  if is_invisible or name.chars.any(c => c.is_unsafe_to_print()) {
     fail mistake(reader, "size", "must be a name with no line breaks")
   }
 
-  name
+  Name { text: name }
 }
 
 // Returns the same text for names that a reader couldn't tell apart on the page.

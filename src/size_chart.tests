@@ -7,9 +7,12 @@ fn refusal(text: Str) -> Text {
 
 test "sizes are read in order" {
   expect read(heading + "S,20,30.5,44\n2XL,8.0625,17,18\n") == [
-    SleeveSize { name: "S", measurements: Measurements { cuff: 20, upper_arm: 30.5, length: 44 } },
     SleeveSize {
-      name: "2XL",
+      name: Name { text: "S" },
+      measurements: Measurements { cuff: 20, upper_arm: 30.5, length: 44 },
+    },
+    SleeveSize {
+      name: Name { text: "2XL" },
       measurements: Measurements { cuff: 8.0625, upper_arm: 17, length: 18 },
     },
   ]
@@ -68,7 +71,10 @@ fn lay_out(layouts: [Layout], empty_rows: [EmptyRow], size: [Str]) -> Text {
 
 test "a chart's layout never changes its sizes" (layouts: List<Layout>, rows: List<EmptyRow>) {
   expect read(lay_out(layouts, rows, ["S", "20", "30.5", "44"])) == [
-    SleeveSize { name: "S", measurements: Measurements { cuff: 20, upper_arm: 30.5, length: 44 } },
+    SleeveSize {
+      name: Name { text: "S" },
+      measurements: Measurements { cuff: 20, upper_arm: 30.5, length: 44 },
+    },
   ]
 }
 
@@ -147,7 +153,7 @@ test "two names are a repeat just when they look the same" (
   if first == second {
     expect refusal(chart) == "size: {pasted.trim()} is listed twice, on line 3"
   } else {
-    expect read(chart).map(size => size.name) == [typed, pasted.trim()]
+    expect read(chart).map(size => size.name.text) == [typed, pasted.trim()]
   }
 }
 
