@@ -16,6 +16,12 @@ None.
 7. However large one size's measurements are, once the chart is read I promptly get the instructions
    for every other size that can be knitted.
 8. No name that's printed is blank or has a control character.
+9. Taking only my size's figures and line from the published text, I knit row for row the sleeve
+   that it gets without `--publish`, and have the stated stitches throughout. A withheld size is
+   given no figure.
+10. Every published measurement is within a quarter of a centimetre, or an eighth of an inch, of
+    what that size's counts make at the gauge.
+11. No published name has a comma or a round bracket, which would put me on the wrong figures.
 
 ## Other rules
 - The old sizing rounds the cuff to the nearest stitch, the stitches to add to the nearest pair, and
@@ -46,3 +52,12 @@ None.
   a control character, and a chart with no sizes.
 - A name is repeated if it differs from another only in its kind or number of spaces, in invisible
   characters or in how an accent is stored. Case counts, so "6m" and "6M" are two sizes.
+- The unit after `--publish` is `cm` or `in`, in lower case.
+- Whether a published figure is the same for every size goes by the rounded figure, for each unit
+  apart. A withheld size's `-` differs from any number, so the others' are then all written out.
+- An inch is 2.54 cm. Each published length is rounded once, from the exact length, and a tie rounds
+  up. The gauge isn't rounded.
+- A size's published line is never wrapped. It reads "row 1, then every 10 rows" if there are four
+  or more increase rows, all equally far apart, however many straight rows follow the last.
+- With `--publish`, a name with a comma or a round bracket is a mistake in the chart, even if that
+  size would be withheld. Their full-width forms count too.
