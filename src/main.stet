@@ -70,7 +70,7 @@ fn print_pattern(sections: [Section]) {
 
   io.with_stdout(add => {
     add(instructions.key)
-    for section in sections { add("\nSize {section.name.text}\n{section.text}") }
+    for section in sections { add("\nSize {section.name.text}\n{section.text()}") }
   })
 }
 
@@ -80,7 +80,7 @@ fn report_problems(sections: [Section]) -> u8 {
 
   var exit_code: u8 = 0
   for section in sections {
-    problem = section.problem else continue
+    problem = section.problem() else continue
     exit_code = report(size_has_problem, "size {section.name.text}: {problem}")
   }
 
@@ -89,9 +89,9 @@ fn report_problems(sections: [Section]) -> u8 {
 
 // The key, then every section under its size's name, and nothing else.
 spec fn full_text(sections: [Section]) -> [u8] {
-  instructions.key.bytes + sections.flat_map(part => "\nSize {part.name.text}\n{part.text}".bytes)
+  instructions.key.bytes + sections.flat_map(part => "\nSize {part.name.text}\n{part.text()}".bytes)
 }
 
 spec fn exit_code_for(sections: [Section]) -> Int {
-  if sections.all(section => section.problem is none) { 0 } else { 1 }
+  if sections.all(section => section.problem() is none) { 0 } else { 1 }
 }

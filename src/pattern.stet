@@ -6,10 +6,14 @@ import ./instructions
 import ./measurements { Gauge }
 import ./size_chart { Name, SleeveSize }
 import ./sizing
-import ./sleeve { Sleeve, has_too_few_rows, is_knittable, is_too_long }
+import ./sleeve { Sleeve, has_counts, has_too_few_rows, is_knittable, is_too_long }
 
-// What goes under one size's name. If something was withheld, `problem` says why, as the text does.
-pub data Section { name: Name, text: Text, problem: Text? = none }
+// What the pattern has to say about one size, however it's laid out.
+pub data Section { name: Name, outcome: Outcome }
+
+pub type Outcome = shaped(sleeve: Sleeve, compared: Compared?) | withheld(problem: Text)
+
+pub type Compared = side_by_side(Text) | withheld(problem: Text)
 
 pub fn write(gauge: Gauge, sizes: [SleeveSize], with_comparison: Bool) -> List<Section> {
   // Every size has its own section, in the chart's order, whatever becomes of the others.
@@ -26,25 +30,55 @@ fn write_size(gauge: Gauge, size: SleeveSize, with_comparison: Bool) -> Section 
   claim is_section_for(result, gauge, size, with_comparison)
 
   sleeve = sizing.size_sleeve(gauge, size.measurements) catch reason {
-    return with_problem(size, "", "No instructions: {one_line("{reason}")}.")
+    problem = "No instructions: {one_line("{reason}")}."
+    return Section { name: size.name, outcome: :withheld(problem) }
   }
 
-  words = instructions.write(sleeve)
-  if not with_comparison { return Section { name: size.name, text: words } }
-
-  compared = comparison.compare(sleeve) catch reason {
-    return with_problem(size, "{words}\n", "No comparison: {one_line("{reason}")}.")
-  }
-
-  Section { name: size.name, text: "{words}\n{compared.side_by_side()}" }
+  compared: Compared? = if with_comparison { compare(sleeve) } else { none }
+  Section { name: size.name, outcome: :shaped(sleeve, compared) }
 }
 
-fn with_problem(size: SleeveSize, text: Str, problem: Str) -> Section {
-  Section { name: size.name, text: "{text}{problem}\n", problem }
+fn compare(sleeve: Sleeve) -> Compared {
+  counts = comparison.compare(sleeve) catch reason {
+    return :withheld("No comparison: {one_line("{reason}")}.")
+  }
+
+  :side_by_side(counts.side_by_side())
 }
 
 // A reason may quote Python, whose line breaks would make it look like a part of the pattern.
 fn one_line(reason: Str) -> Text { printf.replace_control_chars(reason) }
+
+// Says why the size's instructions or its table were withheld, if either was.
+pub fn Section.problem(self) -> Text? {
+  match @outcome {
+    :withheld(problem) | :shaped(_, some(:withheld(problem))) => problem
+    :shaped(_, none | some(:side_by_side(_))) => none
+  }
+}
+
+// What goes under the size's name, when each size is printed by itself.
+pub fn Section.text(self) -> Text {
+  // Whatever becomes of the comparison, it comes after the whole of the instructions.
+  claim match @outcome {
+    :shaped(sleeve, none) => result == instructions.write(sleeve)
+    :shaped(sleeve, some(_)) => "{instructions.write(sleeve)}\n".bytes.is_prefix_of(result.bytes)
+    :withheld(problem) => result == "{problem}\n"
+  }
+
+  match @outcome {
+    :shaped(sleeve, none) => instructions.write(sleeve)
+    :shaped(sleeve, some(compared)) => "{instructions.write(sleeve)}\n{compared.text()}"
+    :withheld(problem) => "{problem}\n"
+  }
+}
+
+pub fn Compared.text(self) -> Text {
+  match self {
+    :side_by_side(lines) => lines
+    :withheld(problem) => "{problem}\n"
+  }
+}
 
 // Says that the section is right for what Python answered when it was asked about this size.
 spec fn is_section_for(
@@ -66,7 +100,7 @@ spec fn is_section_for(
   has_no_answer = has_failed or not sizing.is_countable(gauge, size.measurements)
   section.name == size.name
     and (follows_answer or (has_no_answer and is_withheld(section)))
-    and is_one_line(section.problem else "")
+    and is_one_line(section.problem() else "")
 }
 
 // Says that the text has no line break, escape or other ASCII control character.
@@ -81,29 +115,25 @@ spec fn is_right_for(section: Section, counts: Counts, fits: Bool, with_comparis
   is_withheld(section)
 }
 
-// Whatever becomes of the comparison, it comes after the whole of the instructions.
 spec fn has_instructions(section: Section, counts: Counts, with_comparison: Bool) -> Bool {
-  sleeve = Sleeve(counts) catch _ { return false }
-  words = instructions.write(sleeve)
-  if with_comparison { return "{words}\n".bytes.is_prefix_of(section.text.bytes) }
-  section.text == words and section.problem is none
+  :shaped(sleeve, compared) = section.outcome else return false
+  has_counts(sleeve, counts) and (compared is not none) == with_comparison
 }
 
 // Says that the section has a reason, and nothing else.
 spec fn is_withheld(section: Section) -> Bool {
-  problem = section.problem else return false
-  problem.starts_with("No instructions: ") and section.text == "{problem}\n"
+  section.outcome is :withheld(problem) and problem.starts_with("No instructions: ")
 }
 
 spec fn says_too_few_rows(section: Section, counts: Counts) -> Bool {
-  problem = section.problem else return false
+  :withheld(problem) = section.outcome else return false
   added = counts.top - counts.cast_on
   reason = "too few rows: adding {added} stitches in pairs on right-side rows takes {added} rows"
   is_withheld(section) and problem == "No instructions: {reason}, and this size has {counts.rows}."
 }
 
 spec fn says_too_long(section: Section, counts: Counts) -> Bool {
-  problem = section.problem else return false
+  :withheld(problem) = section.outcome else return false
 
   // The limit is a number here, as in the code, since the prover doesn't work out its digits.
   reason = "the sleeve is too long: it may have at most {10_000} rows"

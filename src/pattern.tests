@@ -8,38 +8,42 @@ const worsted = Gauge { stitches: 20, rows: 28, over: 10 }
 
 const medium = size_chart.read("size,cuff,upper_arm,length\nM,22,34,40")[0]
 
+fn as_printed(section: Section) -> (Name, Text, Text?) {
+  (section.name, section.text(), section.problem())
+}
+
 test "wrong counts from Python withhold the instructions" {
   OldCalculator.size_sleeve.answer_next(Counts { cast_on: 44, top: 88, rows: 112 })
   message = "No instructions: the old calculator's counts (44 to 88 sts over 112 rows) don't fit "
     + "the measurements."
-  expect write(worsted, [medium], with_comparison: true)
-    == [Section { name: medium.name, text: "{message}\n", problem: message }]
+  expect write(worsted, [medium], with_comparison: true).map(as_printed)
+    == [(medium.name, "{message}\n", message)]
 }
 
 test "a wrong old shaping withholds only the comparison" {
   plain = write(worsted, [medium], with_comparison: false)
   OldCalculator.stitch_counts.answer_next([44, 68])
   message = "No comparison: the old shaping has a different number of rows."
-  expect write(worsted, [medium], with_comparison: true)
-    == [Section { name: medium.name, text: "{plain[0].text}\n{message}\n", problem: message }]
+  expect write(worsted, [medium], with_comparison: true).map(as_printed)
+    == [(medium.name, "{plain[0].text()}\n{message}\n", message)]
 }
 
 test "Python's message can't pass for a part of the pattern" {
   error = glue.LibraryError { message: "bad\n\nSize L\nCast on 9 sts\u{1b}[2J" }
   shown = "the old calculator failed: bad\u{fffd}\u{fffd}Size L\u{fffd}Cast on 9 sts\u{fffd}[2J.\n"
-  words = write(worsted, [medium], with_comparison: false)[0].text
+  words = write(worsted, [medium], with_comparison: false)[0].text()
 
   OldCalculator.size_sleeve.answer_next(error)
-  expect write(worsted, [medium], with_comparison: true)[0].text == "No instructions: {shown}"
+  expect write(worsted, [medium], with_comparison: true)[0].text() == "No instructions: {shown}"
   OldCalculator.stitch_counts.answer_next(error)
-  expect write(worsted, [medium], with_comparison: true)[0].text
+  expect write(worsted, [medium], with_comparison: true)[0].text()
     == "{words}\nNo comparison: {shown}"
 }
 
 test "no measurements cost another size its section" (mistyped: Measurements, compare: Bool) {
   alone = write(worsted, [medium], compare)[0]
   sections = write(worsted, [SleeveSize { ..medium, measurements: mistyped }, medium], compare)
-  expect sections[1] == alone and alone.problem is none
+  expect sections[1] == alone and alone.problem() is none
 }
 
 fn half_centimeters(count: Int) -> Measure { Number.units(count * 5_000) }
@@ -57,17 +61,17 @@ test "the printed words and table describe one sleeve" (cuff: u8, pairs: u8, hal
 
   gauge = Gauge { stitches: 20, rows: 20, over: 10 }
   section = write(gauge, [SleeveSize { ..medium, measurements }], with_comparison: true)[0]
-  parts = section.text.split_text("\n\n").list()
+  parts = section.text().split_text("\n\n").list()
   words = parts[0]
   if top - cast_on > rows {
     expect words.starts_with("No instructions: too few rows") and words.lines().size == 1
-    expect parts.size == 1 and section.problem is not none
+    expect parts.size == 1 and section.problem() is not none
     return
   }
 
   knitted = knit(instructions.key, words)
   expect (knitted[0], knitted.last(), knitted.size - 1) == (cast_on, top, rows)
-  expect section.problem is none
+  expect section.problem() is none
   table_lines = parts[1].lines()
   for row, stitches in knitted {
     expect table_lines[row + 1].trim_suffix("*").words().last() == "{stitches}"
