@@ -2,14 +2,16 @@
 import ./sleeve { Sleeve }
 import ./steps { Repeat, steps }
 
-// A pattern says this once, above all of its sizes.
-pub const key = """
+// A published pattern has no repeats in brackets, so this is the whole of its key.
+pub const row_key = """
   Work flat, from the cuff up. Odd rows are right-side (RS) rows, and even rows are wrong-side (WS).
   Inc row (RS): K1, M1L, work to the last st, M1R, k1. (2 sts added)
   Straight rows: Work in pattern, with no increases.
-  [...] 3 times: Work what's in the brackets 3 times in all.
 
   """
+
+// A pattern says this once, above all of its sizes.
+pub const key = row_key + "[...] 3 times: Work what's in the brackets 3 times in all.\n"
 
 pub fn write(sleeve: Sleeve) -> Text {
   var text = "Cast on {sleeve.cast_on} sts and work the cuff, ending with a WS row.\n"

@@ -8,6 +8,11 @@ pub data Mistake { message: Text }
 // state is right. Returns the stitches on her needle after each row, with the cast-on as item 0.
 pub fn knit(key: Str, instructions: Str) -> List<Int> { read_key(key).knit(instructions) }
 
+// Does the same for a size's list of increase rows in a published pattern.
+pub fn knit_listed(key: Str, cast_on: Int, rows: Int, listing: Str) -> List<Int> {
+  read_key(key).knit_listed(cast_on, rows, listing)
+}
+
 fn confirm(is_true: Bool, message: Str) {
   if not is_true { fail Mistake { message } }
 }
@@ -24,7 +29,8 @@ fn between(text: Str, start: Str, end: Str) -> Str {
 
 type Move = knit_one | make_one | work_until_left(Int)
 
-// What she has learned from the key. `extra_times` is 1 if "3 times" means 3 more after the first.
+// What she has learned from the key. `extra_times` is 1 if "3 times" means 3 more after the first,
+// and none if the key doesn't say.
 type Knitter {
   odd_side: Text,
   even_side: Text,
@@ -32,12 +38,25 @@ type Knitter {
   increase_row: List<Move>,
   stated_increase: Int,
   straight_row: List<Move>,
-  extra_times: Int,
+  extra_times: Int?,
 }
 
 fn read_key(key: Str) -> Knitter {
   confirm(key.starts_with("Work flat, from the cuff up. "), "which way is it knitted?")
   increase = between(key, "\nInc row ", " added)")
+  Knitter {
+    odd_side: read_side(between(key, "Odd rows are ", " rows,")),
+    even_side: read_side(between(key, "even rows are ", ".")),
+    increase_side: between(increase, "(", "):"),
+    increase_row: read_moves(between(increase, ": ", ".")),
+    stated_increase: number(between(increase, ". (", " sts")),
+    straight_row: read_moves(between(key, "\nStraight rows: ", ".")),
+    extra_times: read_extra_times(key),
+  }
+}
+
+fn read_extra_times(key: Str) -> Int? {
+  if not key.contains("\n[...] ") { return none }
   (example, some(meaning)) = between(key, "\n[...] ", ".").cut_text(" times: ")
     else fail Mistake { message: "what do the brackets mean?" }
 
@@ -47,15 +66,7 @@ fn read_key(key: Str) -> Knitter {
     else => fail Mistake { message: "she doesn't understand {meaning}" }
   }
 
-  Knitter {
-    odd_side: read_side(between(key, "Odd rows are ", " rows,")),
-    even_side: read_side(between(key, "even rows are ", ".")),
-    increase_side: between(increase, "(", "):"),
-    increase_row: read_moves(between(increase, ": ", ".")),
-    stated_increase: number(between(increase, ". (", " sts")),
-    straight_row: read_moves(between(key, "\nStraight rows: ", ".")),
-    extra_times: times_in_all - number(example),
-  }
+  times_in_all - number(example)
 }
 
 fn read_side(words: Str) -> Text {
@@ -135,7 +146,8 @@ fn confirm_stated(stated: Str, knitted: Str) {
 
 fn Knitter.follow(self, edit counts: List<Int>, work: Str) {
   (body, after) = work.trim_prefix("[").cut_text("] ")
-  times = if after is some(words) { number(words.trim_suffix(" times")) + @extra_times } else { 1 }
+  extra_times = @extra_times else fail Mistake { message: "what do the brackets mean?" }
+  times = if after is some(words) { number(words.trim_suffix(" times")) + extra_times } else { 1 }
   for _ in 0..times {
     for phrase in body.split_text(", ") {
       match phrase.words().list() {
@@ -145,6 +157,41 @@ fn Knitter.follow(self, edit counts: List<Int>, work: Str) {
         else => fail Mistake { message: "she doesn't understand {phrase}" }
       }
     }
+  }
+}
+
+fn Knitter.knit_listed(self, cast_on: Int, rows: Int, listing: Str) -> List<Int> {
+  var counts: List<Int> = [cast_on]
+  if listing != "no increases" {
+    for group in listing.trim_prefix("rows ").trim_prefix("row ").split_text("; ") {
+      (listed, _) = group.cut_text(" [")
+      for row in read_rows(listed) {
+        confirm(row >= counts.size, "she has already worked row {row}")
+        @work_straight(edit counts, row - counts.size)
+        @increase(edit counts)
+      }
+
+      confirm_stated(group, "{listed} [{counts[counts.size - 1]} sts]")
+    }
+  }
+
+  confirm(counts.size - 1 <= rows, "an increase is listed after the last row")
+  @work_straight(edit counts, rows - (counts.size - 1))
+  counts
+}
+
+fn read_rows(words: Str) -> List<Int> {
+  match words.split_text(", ").list() {
+    [first, how_often, last] if how_often.starts_with("then ") => {
+      gap = number(between(how_often, "then every ", " rows"))
+      last_row = number(last.trim_prefix("the last on row "))
+      confirm(gap > 0, "she would never get past row {first}")
+      var rows: List<Int> = [number(first)]
+      while rows[rows.size - 1] < last_row { rows.push(rows[rows.size - 1] + gap) }
+      confirm(rows.last() == last_row, "she never lands on row {last_row}")
+      rows
+    }
+    numbers => numbers.map(row => number(row))
   }
 }
 

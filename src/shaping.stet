@@ -52,6 +52,27 @@ pub fn intervals(sleeve: Sleeve) -> List<Int> {
   spread
 }
 
+// Returns the number of each increase row, in order.
+pub fn increase_rows(sleeve: Sleeve) -> List<Int> {
+  // These are the very rows on which the row-by-row counts go up, and there are no others.
+  spec counts = stitch_counts(sleeve)
+  claim sleeve.cast_on + 2 * result.size == sleeve.top
+  claim every done, row in result {
+    1 <= row <= sleeve.rows
+      and row % 2 == 1
+      and counts[row - 1] == sleeve.cast_on + 2 * done
+      and counts[row] == sleeve.cast_on + 2 * (done + 1)
+  }
+
+  var rows = List<Int>(), next = 1
+  for interval in intervals(sleeve) {
+    rows.push(next)
+    next += interval
+  }
+
+  rows
+}
+
 // Returns the stitches on the needle after each row. Item 0 is the cast-on.
 pub fn stitch_counts(sleeve: Sleeve) -> List<Int> {
   claim result.size == sleeve.rows + 1

@@ -15,6 +15,11 @@ test "increases that divide evenly have one interval" {
   expect intervals(sleeve(1, 10)) == [10]
 }
 
+test "increase rows are numbered from 1" {
+  expect increase_rows(sleeve(6, 30)) == [1, 5, 11, 15, 21, 25]
+  expect increase_rows(sleeve(0, 30)).is_empty()
+}
+
 test "stitches are counted row by row" {
   expect stitch_counts(sleeve(2, 6)) == [40, 42, 42, 44, 44, 44, 44]
   expect stitch_counts(sleeve(0, 2)) == [40, 40, 40]
