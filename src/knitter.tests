@@ -13,6 +13,39 @@ pub fn knit_listed(key: Str, cast_on: Int, rows: Int, listing: Str) -> List<Int>
   read_key(key).knit_listed(cast_on, rows, listing)
 }
 
+// Does the same from a whole published pattern, taking only her own size's figures and line.
+pub fn knit_published(text: Str, name: Str) -> List<Int> {
+  [_, key, work, ..] = text.split_text("\n\n").list() else fail Mistake { message: "no key" }
+  cuff_end = "sts and work the cuff, ending with a {read_key(key).side_of(0)} row.\n"
+  rows_end = "rows: the Inc row where listed for your size, and all others straight.\n"
+  counts = knit_listed(
+    key,
+    number(her_figure(text, name, "\nCast on ", " {cuff_end}")),
+    number(her_figure(text, name, "{cuff_end}Work ", " {rows_end}")),
+    between(work, "\nSize {name}: ", ".\n"),
+  )
+  stated = her_figure(text, name, "\nYou have ", " sts at the underarm.\n")
+  confirm_stated(stated, "{counts[counts.size - 1]}")
+  counts
+}
+
+// Of the figures between `start` and `end`, returns the one that stands where her size's name does.
+pub fn her_figure(text: Str, name: Str, start: Str, end: Str) -> Text {
+  names = read_figures(between(text, "Sizes: ", "\n"))
+  place = names.find(name) else fail Mistake { message: "there's no size {name}" }
+  figures = read_figures(between(text, start, end))
+  if figures.size == 1 { return figures[0] }
+  confirm(figures.size == names.size, "there isn't one figure for each size")
+  figures[place]
+}
+
+fn read_figures(words: Str) -> List<Text> {
+  (first, some(others)) = words.cut_text(" (") else return [words]
+  var figures: List<Text> = [first]
+  for figure in others.trim_suffix(")").split_text(", ") { figures.push(figure) }
+  figures
+}
+
 fn confirm(is_true: Bool, message: Str) {
   if not is_true { fail Mistake { message } }
 }

@@ -49,6 +49,10 @@ fn compare(sleeve: Sleeve) -> Compared {
 // A reason may quote Python, whose line breaks would make it look like a part of the pattern.
 fn one_line(reason: Str) -> Text { printf.replace_control_chars(reason) }
 
+pub fn Section.sleeve(self) -> Sleeve? {
+  if @outcome is :shaped(sleeve, _) { sleeve } else { none }
+}
+
 // Says why the size's instructions or its table were withheld, if either was.
 pub fn Section.problem(self) -> Text? {
   match @outcome {
