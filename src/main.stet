@@ -37,9 +37,9 @@ fn main() -> u8 {
     or ((io.read_text failed _ or size_chart.read failed _) and result == 2)
 
   // Once the chart is read, the pattern is written for all of its sizes, at the gauge that's given.
-  claim after size_chart.read(_) returned _ { pattern.write returned _ }
+  claim after size_chart.read(_, _) returned _ { pattern.write returned _ }
   claim before pattern.write(gauge, sizes, with_comparison) {
-    (any size_chart.read(_) returned listed { listed == sizes })
+    (any size_chart.read(_, _) returned listed { listed == sizes })
       and any cli.read<Options>(_, _, _, _, _) returned options {
         (gauge.stitches, gauge.rows, gauge.over) == (options.stitches, options.rows, options.over)
           and with_comparison == options.compare

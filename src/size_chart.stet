@@ -20,12 +20,18 @@ data Columns { count: Int, size: Int, cuff: Int, upper_arm: Int, length: Int }
 const padding = ascii_set(" \t")
 
 // Returns the sizes in the chart's order.
-pub fn read(text: Str) -> List<SleeveSize> {
-  read_sizes(text) catch csv.ParseError(problem) { fail BadChart { message: "{problem}" } }
+pub fn read(text: Str, is_for_publishing: Bool = false) -> List<SleeveSize> {
+  claim if succeeds and is_for_publishing {
+    every size in result { is_one_item(size.name) }
+  }
+
+  read_sizes(text, is_for_publishing) catch csv.ParseError(problem) {
+    fail BadChart { message: "{problem}" }
+  }
 }
 
 // This finds its own columns, since csv.named_reader refuses rows and columns that we ignore.
-fn read_sizes(text: Str) -> List<SleeveSize> {
+fn read_sizes(text: Str, is_for_publishing: Bool) -> List<SleeveSize> {
   var reader = csv.reader(text, ',')
   if not next_filled_row(edit reader) { fail no_sizes() }
   columns = find_columns(reader)
@@ -40,6 +46,10 @@ fn read_sizes(text: Str) -> List<SleeveSize> {
     if ours.all(column => reader.row[column].is_blank()) { continue }
 
     name = read_name(reader, columns.size)
+    if is_for_publishing and name.text.chars.any(separates_figures) {
+      fail mistake(reader, "size", "a published name can't have a comma or a round bracket")
+    }
+
     measurements = Measurements {
       cuff: read_measure(reader, columns.cuff, "cuff"),
       upper_arm: read_measure(reader, columns.upper_arm, "upper_arm"),
@@ -93,6 +103,16 @@ fn read_name(reader: csv.Reader, column: Int) -> Name {
   }
 
   Name { text: name }
+}
+
+// A knitter finds her place in "S (M, L)" by these, and their full-width forms look the same.
+fn separates_figures(c: Char) -> Bool {
+  c is ',' | '(' | ')' | '\u{ff0c}' | '\u{ff08}' | '\u{ff09}'
+}
+
+// Says that the name has no comma or round bracket, so it takes one place in a list of sizes.
+pub spec fn is_one_item(name: Name) -> Bool {
+  not name.text.chars.any(c => c == ',' or c == '(' or c == ')')
 }
 
 // Returns the same text for names that a reader couldn't tell apart on the page.

@@ -177,6 +177,21 @@ test "a name with a control character anywhere in it is refused" {
   }
 }
 
+test "a name with a comma or a round bracket is a mistake only when publishing" {
+  mark = each(",", "(", ")", "\u{ff0c}", "\u{ff08}", "\u{ff09}")
+  name = each("{mark}M", "M{mark} tall", "M{mark}")
+  chart = "{heading}S,20,30,44\n\n\"{name}\",22,34,44"
+  expect read(chart)[1].name.text == name
+  expect read(chart, is_for_publishing: true) fails BadChart {
+    message: "size: a published name can't have a comma or a round bracket, on line 4",
+  }
+}
+
+test "other names and other columns are published as they are" {
+  chart = "size,cuff,upper_arm,length,notes (any)\nM/L [2-4 y.],20,30,44,\"snug, (new)\""
+  expect read(chart, is_for_publishing: true) == read(chart)
+}
+
 test "damage to a chart never causes a panic" (position: u8, replacement: Char) {
   chart = heading + "S,20,30.5,44\n\"M\",22,34,45\n"
   at = Int(position) % chart.size
