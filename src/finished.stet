@@ -1,4 +1,5 @@
 // Measures the knitted sleeve: what its counts make at the gauge, rounded for publishing.
+import cli
 import ./measurements { Gauge, Measure }
 import ./sleeve { Sleeve }
 
@@ -7,6 +8,8 @@ pub table Unit | symbol: Str | hundredths_of_cm: Int | steps: Int {
   cm           | "cm"        | 100                   | 2
   inch         | "in"        | 254                   | 4
 }
+
+pub Unit is cli.Cli { inch as "in" }
 
 pub type Length = Decimal(2)
 

@@ -1,12 +1,14 @@
-// sleeves --stitches N --rows N --over LENGTH [--compare] CHART
+// sleeves --stitches N --rows N --over LENGTH [--compare] [--publish cm|in] CHART
 //
 // Prints the sleeve shaping for every size in a chart.
 import cli
 import io
 import system
+import ./finished { Unit }
 import ./instructions
 import ./measurements { Gauge, Measure }
 import ./pattern { Section }
+import ./published
 import ./size_chart
 
 // Writes evenly spread sleeve shaping for each size in CHART, a CSV file with the columns size,
@@ -17,9 +19,12 @@ data Options {
   rows: Measure,      // the rows up your gauge square
   over: Measure,      // the side of that square, such as 10 for cm or 4 for inches
   compare: Bool,      // also show the old and new stitch counts, row by row
+  publish: Unit?,     // print one text for all sizes, from a chart and gauge in this unit
 }
 
-Options is cli.Cli { chart as "CHART", over as "--over LENGTH" }
+Options is cli.Cli {
+  chart as "CHART", over as "--over LENGTH", publish as "--publish UNIT"
+}
 
 const size_has_problem: u8 = 1
 const bad_input: u8 = 2
@@ -46,24 +51,46 @@ fn main() -> u8 {
       }
   }
 
+  // Every published name takes just one place in the list of sizes.
+  claim before published.write(_, _, sections) {
+    every section in sections { size_chart.is_one_item(section.name) }
+  }
+
   // Exactly that pattern is printed, and the exit code says whether anything was withheld.
-  claim every pattern.write(_, _, _) returned sections {
-    if io.with_stdout failed _ {
-      result == 3
-    } else {
-      io.printed() == full_text(sections) and result == exit_code_for(sections)
+  claim every pattern.write(gauge, _, _) returned sections {
+    every cli.read<Options>(_, _, _, _, _) returned options {
+      if io.with_stdout failed _ {
+        result == 3
+      } else {
+        result == exit_code_for(sections) and match options.publish {
+          some(unit) => io.printed() == published.write(gauge, unit, sections).bytes
+          none => io.printed() == full_text(sections)
+        }
+      }
     }
   }
 
   options = cli.read<Options>("sleeves") catch e { return cli.report(e) }
   chart = io.read_text(options.chart.path()) catch e { return report(bad_input, "{e}") }
-  sizes = size_chart.read(chart) catch e { return report(bad_input, e.message) }
+  sizes = size_chart.read(chart, is_for_publishing: options.publish is not none) catch e {
+    return report(bad_input, e.message)
+  }
 
   gauge = Gauge { stitches: options.stitches, rows: options.rows, over: options.over }
   sections = pattern.write(gauge, sizes, with_comparison: options.compare)
-  print_pattern(sections) catch e { return report(output_lost, "the output is incomplete: {e}") }
+  {
+    match options.publish {
+      some(unit) => print_text(published.write(gauge, unit, sections))
+      none => print_pattern(sections)
+    }
+  } catch e {
+    return report(output_lost, "the output is incomplete: {e}")
+  }
+
   report_problems(sections)
 }
+
+fn print_text(text: Str) { io.with_stdout(add => add(text)) }
 
 fn print_pattern(sections: [Section]) {
   claim if succeeds { io.printed() == full_text(sections) }

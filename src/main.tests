@@ -249,6 +249,188 @@ test "--compare shows both counts for each size that has instructions" with scen
   })
 }
 
+test "--publish prints one text for all sizes" with scenarios {
+  with_chart("S,20,30,43\nM,22,34,43\nL,23,38,44\n", () => {
+    result = run_command("--stitches 22 --rows 30 --over 10 --publish cm chart.csv")
+    expect result.exit_code == 0 and result.stderr == ""
+    expect result.stdout == """
+      Sizes: S (M, L)
+      Gauge: 22 sts and 30 rows to 10 cm
+      Cuff: 20 (22, 23) cm / 7.75 (8.5, 9.25) in
+      Upper arm: 30 (33.5, 37.5) cm / 11.75 (13.25, 14.75) in
+      Length above the cuff: 43.5 (43.5, 44) cm / 17 (17, 17.25) in
+
+      Work flat, from the cuff up. Odd rows are right-side (RS) rows, and even rows are wrong-side (WS).
+      Inc row (RS): K1, M1L, work to the last st, M1R, k1. (2 sts added)
+      Straight rows: Work in pattern, with no increases.
+
+      Cast on 44 (48, 51) sts and work the cuff, ending with a WS row.
+      Work 130 (130, 132) rows: the Inc row where listed for your size, and all others straight.
+      Size S: rows 1, 11, 23, 35, 47, 59, 71, 83, 95, 107 [64 sts]; 119 [66 sts].
+      Size M: row 1, then every 10 rows, the last on row 121 [74 sts].
+      Size L: rows 1, 9, 17, 25, 33, 41, 49, 57, 67, 75 [71 sts]; 83, 91, 99, 107, 115, 123 [83 sts].
+      You have 66 (74, 83) sts at the underarm.
+
+      """
+  })
+}
+
+test "a chart in inches is published with inches first" with scenarios {
+  with_chart("XS,7.5,11.5,16.5\nXL,9,15.5,17.5\n5X,11,21.5,18.5\n", () => {
+    result = run_command("--stitches 28 --rows 36 --over 4 --publish in chart.csv")
+    expect result.exit_code == 0 and result.stderr == ""
+    expect result.stdout == """
+      Sizes: XS (XL, 5X)
+      Gauge: 28 sts and 36 rows to 4 in
+      Cuff: 7.5 (9, 11) in / 19 (23, 28) cm
+      Upper arm: 11.5 (15.5, 21.5) in / 29.5 (39.5, 55) cm
+      Length above the cuff: 16.5 (17.5, 18.5) in / 42 (44.5, 47) cm
+
+      {instructions.row_key}
+      Cast on 53 (63, 77) sts and work the cuff, ending with a WS row.
+      Work 148 (158, 166) rows: the Inc row where listed for your size, and all others straight.
+      Size XS: rows 1, 11, 21, 31, 43, 53, 63, 75, 85, 95 [73 sts]; 105, 117, 127, 137 [81 sts].
+      Size XL: rows 1, 7, 13, 21, 27, 35, 41, 49, 55, 61 [83 sts]; 69, 75, 83, 89, 97, 103, 109, 117, 123, 131 [103 sts]; 137, 145, 151 [109 sts].
+      Size 5X: rows 1, 5, 9, 13, 17, 23, 27, 31, 35, 41 [97 sts]; 45, 49, 53, 59, 63, 67, 71, 77, 81, 85 [117 sts]; 89, 95, 99, 103, 107, 113, 117, 121, 125, 131 [137 sts]; 135, 139, 143, 149, 153, 157, 161 [151 sts].
+      You have 81 (109, 151) sts at the underarm.
+
+      """
+  })
+}
+
+test "each size's increases are published in the form that suits them" with scenarios {
+  with_chart("A,20,20,21\nB,20,21,21\nC,20,23,21\nD,20,24,21\nE,20,36,21\nF,20,31,21\n", () => {
+    result = run_command("--stitches 20.0 --rows 20 --over 10.00 --publish cm chart.csv")
+    expect result.exit_code == 0 and result.stderr == ""
+    expect result.stdout == """
+      Sizes: A (B, C, D, E, F)
+      Gauge: 20 sts and 20 rows to 10 cm
+      Cuff: 20 cm / 7.75 in
+      Upper arm: 20 (21, 23, 24, 36, 31) cm / 7.75 (8.25, 9, 9.5, 14.25, 12.25) in
+      Length above the cuff: 21 cm / 8.25 in
+
+      {instructions.row_key}
+      Cast on 40 sts and work the cuff, ending with a WS row.
+      Work 42 rows: the Inc row where listed for your size, and all others straight.
+      Size A: no increases.
+      Size B: row 1 [42 sts].
+      Size C: rows 1, 15, 29 [46 sts].
+      Size D: row 1, then every 10 rows, the last on row 31 [48 sts].
+      Size E: rows 1, 3, 5, 7, 11, 13, 15, 19, 21, 23 [60 sts]; 27, 29, 31, 35, 37, 39 [72 sts].
+      Size F: rows 1, 3, 7, 11, 15, 19, 23, 27, 31, 35 [60 sts]; 39 [62 sts].
+      You have 40 (42, 46, 48, 72, 62) sts at the underarm.
+
+      """
+  })
+}
+
+test "a single size is published with no brackets" with scenarios {
+  with_chart("One,7.125,12.125,12.5\n", () => {
+    result = run_command("--stitches 32 --rows 22.50 --over 4 --publish in chart.csv")
+    expect result.exit_code == 0 and result.stderr == ""
+    expect result.stdout == """
+      Sizes: One
+      Gauge: 32 sts and 22.5 rows to 4 in
+      Cuff: 7.25 in / 18 cm
+      Upper arm: 12.25 in / 31 cm
+      Length above the cuff: 12.5 in / 31.5 cm
+
+      {instructions.row_key}
+      Cast on 57 sts and work the cuff, ending with a WS row.
+      Work 70 rows: the Inc row where listed for your size, and all others straight.
+      Size One: rows 1, 3, 7, 11, 15, 17, 21, 25, 29, 31 [77 sts]; 35, 39, 43, 45, 49, 53, 57, 59, 63, 67 [97 sts].
+      You have 97 sts at the underarm.
+
+      """
+  })
+}
+
+test "a published pattern is followed by the tables of the sizes that aren't withheld"
+    with scenarios {
+  with_chart("Stub,2,9,3\nDoll,2,5,4\nElf,2,3,2\n", () => {
+    result = run_command("--stitches 20 --rows 20 --over 10 --publish cm --compare chart.csv")
+    expect result.exit_code == 1
+    expect result.stderr.lines() == [
+      "sleeves: size Stub: No instructions: too few rows: adding 14 stitches in pairs on right-side rows takes 14 rows, and this size has 6.",
+    ]
+
+    expect result.stdout == """
+      Sizes: Stub (Doll, Elf)
+      Gauge: 20 sts and 20 rows to 10 cm
+      Cuff: - (2, 2) cm / - (0.75, 0.75) in
+      Upper arm: - (5, 3) cm / - (2, 1.25) in
+      Length above the cuff: - (4, 2) cm / - (1.5, 0.75) in
+
+      {instructions.row_key}
+      Cast on - (4, 4) sts and work the cuff, ending with a WS row.
+      Work - (8, 4) rows: the Inc row where listed for your size, and all others straight.
+      Size Stub: No instructions: too few rows: adding 14 stitches in pairs on right-side rows takes 14 rows, and this size has 6.
+      Size Doll: rows 1, 3, 5 [10 sts].
+      Size Elf: row 1 [6 sts].
+      You have - (10, 6) sts at the underarm.
+
+      Size Doll
+        Row  Side  Old  New
+      Start          4    4
+          1  RS      6    6
+          2  WS      6    6
+          3  RS      8    8
+          4  WS      8    8
+          5  RS     10   10
+          6  WS     10   10
+          7  RS     10   10
+          8  WS     10   10
+      Old and new match on every row.
+
+      Size Elf
+        Row  Side  Old  New
+      Start          4    4
+          1  RS      6    6
+          2  WS      6    6
+          3  RS      6    6
+          4  WS      6    6
+      Old and new match on every row.
+
+      """
+  })
+}
+
+test "if every size is withheld, only their reasons are published" with scenarios {
+  with_chart("Thin,1,30,40\nLong,20,30,6000\n", () => {
+    result = run_command("--stitches 20 --rows 20 --over 10 --publish cm chart.csv")
+    expect result.exit_code == 1
+    expect result.stderr.lines() == [
+      "sleeves: size Thin: No instructions: the cuff is too narrow: it needs at least 3 stitches, and has 2.",
+      "sleeves: size Long: No instructions: the sleeve is too long: it may have at most 10000 rows, and has 12000.",
+    ]
+
+    expect result.stdout == """
+      Size Thin: No instructions: the cuff is too narrow: it needs at least 3 stitches, and has 2.
+      Size Long: No instructions: the sleeve is too long: it may have at most 10000 rows, and has 12000.
+
+      """
+  })
+}
+
+test "a name with a round bracket stops only a published pattern" with scenarios {
+  with_chart("S,20,30,43\nM (tall),22,34,47\n", () => {
+    expect run_command("--stitches 22 --rows 30 --over 10 chart.csv").exit_code == 0
+    expect run_command("--stitches 22 --rows 30 --over 10 --publish cm chart.csv")
+      == CommandResult {
+        exit_code: 2,
+        stderr: "sleeves: size: a published name can't have a comma or a round bracket, on line 3\n",
+      }
+  })
+}
+
+test "a pattern can be published in no other unit" with scenarios {
+  unit = each("mm", "inch", "CM", "")
+  with_chart("S,200,300,430\n", () => {
+    result = run_command("--stitches 22 --rows 30 --over 100 --publish={unit} chart.csv")
+    expect result.exit_code == 2 and result.stdout == "" and result.stderr.contains("--publish")
+  })
+}
+
 const readme: Str = embed "../README.md"
 const pullover: Str = embed "../examples/pullover.csv"
 
@@ -259,7 +441,8 @@ fn readme_examples() -> List<Text> {
 }
 
 test "the README's example does what it shows" with scenarios {
-  [chart, command, size_s, table_excerpt] = readme_examples() else panic("expected four examples")
+  [chart, command, size_s, table_excerpt, publish_command, measurements, key, work] =
+    readme_examples() else panic("expected eight blocks")
   expect chart == pullover
 
   scenarios.run(main, autostart: false, files: [("examples/pullover.csv", pullover)], () => {
@@ -280,5 +463,8 @@ test "the README's example does what it shows" with scenarios {
     (table_start, some(later_row)) = table_excerpt.cut_text("...\n") else panic("expected a gap")
     expect first_size.starts_with("{instructions.key}\n{size_s}\n{table_start}")
     expect first_size.contains("\n{later_row}")
+
+    expect run_command(publish_command.trim().trim_prefix("tmp/main "))
+      == CommandResult { stdout: "{measurements}\n{key}\n{work}" }
   })
 }
