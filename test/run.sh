@@ -39,6 +39,8 @@ if [ -e /dev/full ]; then
 fi
 expect_exit 3 sh -c '"$@" >&-' sh "$PROGRAM" $gauge chart.csv
 expect_text err 'sleeves: the output is incomplete'
+expect_exit 3 sh -c '"$@" >&-' sh "$PROGRAM" $gauge --publish cm chart.csv
+expect_text err 'sleeves: the output is incomplete'
 
 # Only a broken copy of the Python module shows what a real exception or crash does.
 mkdir broken
@@ -100,6 +102,11 @@ for compare in '' --compare; do
   expect_text out 'You have 60 sts at the underarm'
   expect_text out 'You have 1844674407370955 sts at the underarm'
   test "$(grep -c '^No instructions: the sleeve is too long' out)" = 4
+
+  expect_exit 1 timeout 10 "$PROGRAM" $gauge $compare --publish in mistyped.csv
+  expect_text out 'You have - (-, 60, -, -, 1844674407370955) sts at the underarm'
+  expect_text out 'Cuff: - (-, 20, -, -, 922337203685477.5) in / - (-, 51, -, -, 2342736497361113) cm'
+  test "$(grep -c ': No instructions: the sleeve is too long' out)" = 4
 done
 
 # Nothing limits the number of sizes, so try 1,000, and the longest sleeve with the most increases.
@@ -111,6 +118,11 @@ done
 expect_exit 0 "$PROGRAM" $gauge --compare large.csv
 expect_text out 'You have 10040 sts at the underarm, 10000 rows above the cuff.'
 expect_text out '10000  WS    10040  10040'
+test "$(grep -c '^Old and new' out)" = 1001
+
+expect_exit 0 "$PROGRAM" $gauge --compare --publish cm large.csv
+expect_text out 'Size Long: row 1, then every 2 rows, the last on row 9999 [10040 sts].'
+expect_text out ', 68, 10040) sts at the underarm.'
 test "$(grep -c '^Old and new' out)" = 1001
 
 # That's far more than a pipe holds, so a reader that stops early ends the program, quietly.
