@@ -39,6 +39,8 @@ fn write_size(gauge: Gauge, size: SleeveSize, with_comparison: Bool) -> Section 
 }
 
 fn compare(sleeve: Sleeve) -> Compared {
+  claim if result is :withheld(problem) { is_one_line(problem) }
+
   counts = comparison.compare(sleeve) catch reason {
     return :withheld("No comparison: {one_line("{reason}")}.")
   }
@@ -55,6 +57,11 @@ pub fn Section.sleeve(self) -> Sleeve? {
 
 // Says why the size's instructions or its table were withheld, if either was.
 pub fn Section.problem(self) -> Text? {
+  // The exit code goes by this, so no withheld size is passed over, and no good one is blamed.
+  claim if @outcome is :withheld(problem) { result == problem }
+  claim if @outcome is :shaped(_, some(:withheld(problem))) { result == problem }
+  claim if @outcome is :shaped(_, none) { result is none }
+
   match @outcome {
     :withheld(problem) | :shaped(_, some(:withheld(problem))) => problem
     :shaped(_, none | some(:side_by_side(_))) => none
