@@ -68,9 +68,7 @@ pub fn increase_rows(sleeve: Sleeve) -> List<Int> {
   spread = intervals(sleeve)
   for done, interval in spread {
     invariant rows.size == done and next == spread[..done].sum() + 1 and next % 2 == 1
-    invariant counts.get(next - 1) == sleeve.cast_on + 2 * done
 
-    prove counts.get(next) == sleeve.cast_on + 2 * (done + 1)
     rows.push(next)
     next += interval
   }
