@@ -1,13 +1,19 @@
 # Notes
 
 ## Open questions
-None.
+- Is one more straight row right for an odd `--straight N`? Row N + 1 is then a wrong-side row, so
+  starting the increases there would break rule 2. For now the band has N + 1 rows, and its line says
+  so: `--straight 21` gives "Rows 1-22: 22 rows straight."
+- With `--straight` and `--compare`, should the Old column have the band too? The old calculator
+  knows of no band, and its shaping of the whole sleeve would break rule 4. For now it's asked to
+  shape just the rows above the band, and both columns stay on the cast-on until then.
 
 ## Rules that must always hold
 1. If I follow the words, I have the stated stitches after every line, and I finish on the size's
    stitch and row counts.
 2. I only ever increase in pairs, one pair to a row, and only on right-side rows.
-3. The increases are spread smoothly up the arm, and never bunched anywhere along it.
+3. The increases are spread smoothly up the arm, above any band of straight rows, and never bunched
+   anywhere along it.
 4. The old and new shaping start and finish on the same counts, and match on every row when the
    increases divide evenly.
 5. If a size has too few rows for its increases, I'm told so, and get no instructions for it. Every
@@ -22,17 +28,22 @@ None.
 10. Every published measurement is within a quarter of a centimetre, or an eighth of an inch, of
     what that size's counts make at the gauge.
 11. No published name has a comma or a round bracket, which would put me on the wrong figures.
+12. With `--straight N`, no increase falls in the first N rows, and the sleeve starts and finishes on
+    the same counts as without it.
 
 ## Other rules
 - The old sizing rounds the cuff to the nearest stitch, the stitches to add to the nearest pair, and
   the rows to the nearest even number. A tie rounds up. "Too few rows" goes by these rounded counts.
 - The old shaping rounds the interval between increases up, and works the increases that no longer
   fit on the first free right-side rows.
-- The first increase is on row 1, just above the cuff, however few increases there are.
+- The first increase is on the first right-side row above the cuff and any band, however few
+  increases there are.
+- An odd N withholds just the sizes that N + 1 would, but the reason gives their rows less N.
+- The limit of 10,000 rows counts the band's rows too.
 - A sleeve that narrows toward the top is withheld, with that reason. That goes by the rounded
   counts, so one that narrows by a stitch or less is worked straight.
-- The increases "divide evenly" when their pairs divide the number of right-side rows, or there are
-  none. A sleeve with none is worked straight.
+- The increases "divide evenly" when their pairs divide the number of right-side rows above any band,
+  or there are none. A sleeve with none is worked straight.
 - A size is also withheld if it has no rows, or fewer than 3 stitches at the cuff, which an increase
   row needs. A withheld size has no comparison either.
 - A size gets one reason. A cuff that's too narrow is reported before too few rows, and every
