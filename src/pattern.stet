@@ -120,9 +120,9 @@ spec fn is_one_line(text: Str) -> Bool {
 }
 
 spec fn is_right_for(section: Section, counts: Counts, fits: Bool, with_comparison: Bool) -> Bool {
-  if fits and is_knittable(counts) { return has_instructions(section, counts, with_comparison) }
-  if fits and has_too_few_rows(counts) { return says_too_few_rows(section, counts) }
-  if fits and is_too_long(counts) { return says_too_long(section, counts) }
+  if fits and is_knittable(counts, 0) { return has_instructions(section, counts, with_comparison) }
+  if fits and has_too_few_rows(counts, 0) { return says_too_few_rows(section, counts) }
+  if fits and is_too_long(counts, 0) { return says_too_long(section, counts) }
   is_withheld(section)
 }
 

@@ -1,11 +1,13 @@
 // Asks the old calculator for a size's counts, and checks them before anything relies on them.
 import ./calculator { Counts, OldCalculator }
 import ./measurements { Gauge, Measure, Measurements, Number }
-import ./sleeve { Sleeve, Unknittable, has_counts, has_too_few_rows, is_knittable, is_too_long }
+import ./sleeve {
+  Sleeve, Straight, Unknittable, has_band, has_counts, has_too_few_rows, is_knittable, is_too_long,
+}
 
 pub type SizingError = too_large | calculator_failed(message: Text) | miscounted(Counts)
 
-pub fn size_sleeve(gauge: Gauge, measurements: Measurements) -> Sleeve {
+pub fn size_sleeve(gauge: Gauge, measurements: Measurements, straight: Straight = 0) -> Sleeve {
   // Whatever Python answers, each count is within one of its measurement at this gauge.
   claim if succeeds {
     is_within_one(result.cast_on, measurements.cuff, gauge.stitches, gauge.over)
@@ -24,21 +26,22 @@ pub fn size_sleeve(gauge: Gauge, measurements: Measurements) -> Sleeve {
 
   // Counts that fit are refused only if they can't be knitted, and too few rows are called that.
   claim every OldCalculator.size_sleeve(_, _) returned counts {
-    succeeds == (fits(counts, gauge, measurements) and is_knittable(counts))
-      and if succeeds { has_counts(result, counts) }
+    succeeds == (fits(counts, gauge, measurements) and is_knittable(counts, straight))
+      and if succeeds { has_counts(result, counts) and has_band(result, straight) }
   }
 
   claim every OldCalculator.size_sleeve(_, _) returned counts {
-    if fits(counts, gauge, measurements) and has_too_few_rows(counts) {
-      fails Unknittable.too_few_rows(pairs, rows)
+    if fits(counts, gauge, measurements) and has_too_few_rows(counts, straight) {
+      fails Unknittable.too_few_rows(pairs, rows, reserved)
         and 2 * pairs == counts.top - counts.cast_on
         and rows == counts.rows
+        and if pairs > 0 { reserved == straight }
     }
   }
 
   // So is a sleeve that's too long.
   claim every OldCalculator.size_sleeve(_, _) returned counts {
-    if fits(counts, gauge, measurements) and is_too_long(counts) {
+    if fits(counts, gauge, measurements) and is_too_long(counts, straight) {
       fails Unknittable.too_long(rows) and rows == counts.rows
     }
   }
@@ -56,7 +59,7 @@ pub fn size_sleeve(gauge: Gauge, measurements: Measurements) -> Sleeve {
     fail SizingError.miscounted(counts)
   }
 
-  Sleeve(counts)
+  Sleeve(counts, straight)
 }
 
 pub spec fn fits(counts: Counts, gauge: Gauge, measurements: Measurements) -> Bool {

@@ -12,7 +12,14 @@ test "a short, wide size has too few rows" {
   expect size_sleeve(worsted, Measurements { ..medium, length: 8 }) fails Unknittable.too_few_rows(
     12,
     22,
+    0,
   )
+}
+
+test "straight rows change none of a size's counts" {
+  sleeve = size_sleeve(worsted, medium, straight: 88)
+  expect (sleeve.cast_on, sleeve.top, sleeve.rows, sleeve.band) == (44, 68, 112, 88)
+  expect size_sleeve(worsted, medium, straight: 89) fails Unknittable.too_few_rows(12, 112, 89)
 }
 
 test "counts that don't fit the measurements are refused" {

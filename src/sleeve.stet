@@ -9,11 +9,20 @@ const fewest_stitches = 3
 
 const most_rows = 10_000
 
-pub type Sleeve { pub readonly cast_on: Int, pub readonly top: Int, pub readonly rows: Int }
+// The rows above the cuff that the designer wants free of increases.
+pub type Straight = Int where 0 <= it <= 10_000
+
+pub type Sleeve {
+  pub readonly cast_on: Int,
+  pub readonly top: Int,
+  pub readonly rows: Int,
+  pub readonly band: Int,  // the rows before the first increase, or 0 if there are no increases
+}
   claim 3 <= @cast_on <= @top and (@top - @cast_on) % 2 == 0
   claim @rows > 0 and @rows % 2 == 0
-  // There's a right-side row for each pair.
-  claim (@top - @cast_on) / 2 <= @rows / 2
+  claim @band >= 0 and @band % 2 == 0 and if @top == @cast_on { @band == 0 }
+  // There's a right-side row above the band for each pair.
+  claim (@top - @cast_on) / 2 <= (@rows - @band) / 2
   // The time and memory that shaping takes grow with the rows, so one size can't starve the others.
   claim @rows <= 10_000
 
@@ -21,20 +30,22 @@ pub type Unknittable =
   | cuff_too_narrow(cast_on: Int)
   | narrows(cast_on: Int, top: Int)
   | unpaired(added: Int)
-  | too_few_rows(pairs: Int, rows: Int)
+  | too_few_rows(pairs: Int, rows: Int, straight: Int)
   | no_rows
   | odd_rows(rows: Int)
   | too_long(rows: Int)
 
-pub fn Sleeve.new(counts: Counts) -> Sleeve {
-  claim succeeds == is_knittable(counts)
-  claim if succeeds { has_counts(result, counts) }
-  claim has_too_few_rows(counts) == (fails Unknittable.too_few_rows(_, _))
-  claim if fails Unknittable.too_few_rows(pairs, rows) {
-    2 * pairs == counts.top - counts.cast_on and rows == counts.rows
+pub fn Sleeve.new(counts: Counts, straight: Straight = 0) -> Sleeve {
+  claim succeeds == is_knittable(counts, straight)
+  claim if succeeds { has_counts(result, counts) and has_band(result, straight) }
+  claim has_too_few_rows(counts, straight) == (fails Unknittable.too_few_rows(_, _, _))
+  claim if fails Unknittable.too_few_rows(pairs, rows, reserved) {
+    2 * pairs == counts.top - counts.cast_on
+      and rows == counts.rows
+      and if pairs > 0 { reserved == straight }
   }
 
-  claim is_too_long(counts) == (fails Unknittable.too_long(_))
+  claim is_too_long(counts, straight) == (fails Unknittable.too_long(_))
   claim if fails Unknittable.too_long(rows) { rows == counts.rows }
 
   Counts { cast_on, top, rows } = counts
@@ -44,24 +55,34 @@ pub fn Sleeve.new(counts: Counts) -> Sleeve {
   if rows % 2 != 0 { fail Unknittable.odd_rows(rows) }
 
   pairs = (top - cast_on) / 2
-  if pairs > rows / 2 { fail Unknittable.too_few_rows(pairs, rows) }
+  reserved = if pairs == 0 { 0 } else { straight }
+
+  // The first increase needs a right-side row, so the band has to end with a wrong-side one.
+  band = reserved + reserved % 2
+  if pairs > (rows - band) / 2 { fail Unknittable.too_few_rows(pairs, rows, reserved) }
   if rows == 0 { fail Unknittable.no_rows }
   if rows > most_rows { fail Unknittable.too_long(rows) }
-  Sleeve { cast_on, top, rows }
+  Sleeve { cast_on, top, rows, band }
 }
 
-// Each pair of stitches takes a right-side row and the wrong-side row after it.
-pub spec fn is_knittable(counts: Counts) -> Bool {
-  is_in_pairs(counts) and 0 < counts.rows <= 10_000 and counts.top - counts.cast_on <= counts.rows
+pub spec fn is_knittable(counts: Counts, straight: Int) -> Bool {
+  is_in_pairs(counts) and 0 < counts.rows <= 10_000 and has_room(counts, straight)
 }
 
-pub spec fn has_too_few_rows(counts: Counts) -> Bool {
-  is_in_pairs(counts) and counts.top - counts.cast_on > counts.rows
+pub spec fn has_too_few_rows(counts: Counts, straight: Int) -> Bool {
+  is_in_pairs(counts) and not has_room(counts, straight)
 }
 
 // Says that the length is all that's wrong.
-pub spec fn is_too_long(counts: Counts) -> Bool {
-  is_in_pairs(counts) and counts.rows > 10_000 and counts.top - counts.cast_on <= counts.rows
+pub spec fn is_too_long(counts: Counts, straight: Int) -> Bool {
+  is_in_pairs(counts) and counts.rows > 10_000 and has_room(counts, straight)
+}
+
+// Each pair of stitches takes a right-side row and the wrong-side row after it, and none of those
+// may be one of the straight rows.
+spec fn has_room(counts: Counts, straight: Int) -> Bool {
+  added = counts.top - counts.cast_on
+  if added == 0 { counts.rows >= 0 } else { straight + added <= counts.rows }
 }
 
 // Says that a wide enough cuff grows by whole pairs of stitches, over whole pairs of rows.
@@ -72,6 +93,11 @@ spec fn is_in_pairs(counts: Counts) -> Bool {
 
 pub spec fn has_counts(sleeve: Sleeve, counts: Counts) -> Bool {
   sleeve.cast_on == counts.cast_on and sleeve.top == counts.top and sleeve.rows == counts.rows
+}
+
+// Says that the increases, if there are any, start on the first right-side row after `straight`.
+pub spec fn has_band(sleeve: Sleeve, straight: Int) -> Bool {
+  sleeve.top == sleeve.cast_on or straight <= sleeve.band <= straight + 1
 }
 
 // The number of increase rows.
@@ -87,13 +113,17 @@ pub Unknittable is Shown {
       :narrows(cast_on, top) =>
         "the upper arm ({top} sts) is narrower than the cuff ({cast_on} sts)"
       :unpaired(added) => "the stitches to add ({added}) don't come in pairs"
-      :too_few_rows(pairs, rows) =>
+      :too_few_rows(pairs, rows, straight) =>
         "too few rows: adding {2 * pairs} stitches in pairs on right-side rows takes "
-          + "{2 * pairs} rows, and this size has {rows}"
+          + "{2 * pairs} rows, and this size has {rows_left(rows, straight)}"
       :no_rows => "the sleeve is too short to have any rows"
       :odd_rows(rows) => "the rows ({rows}) don't end with a wrong-side row"
       :too_long(rows) =>
         "the sleeve is too long: it may have at most {most_rows} rows, and has {rows}"
     }
   }
+}
+
+fn rows_left(rows: Int, straight: Int) -> Text {
+  if straight == 0 { "{rows}" } else { "{max(rows - straight, 0)} after its straight rows" }
 }
