@@ -1,9 +1,10 @@
 import ./calculator { Counts }
 import ./knitter { Mistake, knit }
 import ./shaping
+import ./sleeve { Straight }
 
-fn sleeve(cast_on: Int, pairs: Int, rows: Int) -> Sleeve {
-  Sleeve(Counts { cast_on, top: cast_on + 2 * pairs, rows })
+fn sleeve(cast_on: Int, pairs: Int, rows: Int, straight: Straight = 0) -> Sleeve {
+  Sleeve(Counts { cast_on, top: cast_on + 2 * pairs, rows }, straight)
 }
 
 test "a sleeve's words" {
@@ -42,6 +43,51 @@ test "and longer ones" (extra_stitches: u16, pairs: Pairs, right_side_rows: Righ
 
 test "and the longest" {
   expect_words_to_make(41, each(0, 1, 3_089, 4_999, 5_000), 10_000)
+}
+
+test "a band has a line of its own" {
+  expect write(sleeve(40, 5, 20, straight: each(3, 4))) == """
+    Cast on 40 sts and work the cuff, ending with a WS row.
+    Rows 1-4: 4 rows straight. (40 sts)
+    Rows 5-16: [Inc row, 1 row straight, Inc row, 3 rows straight] 2 times. (48 sts)
+    Rows 17-20: Inc row, 3 rows straight. (50 sts)
+    You have 50 sts at the underarm, 20 rows above the cuff.
+
+    """
+}
+
+// What each "Rows" line says after its row numbers.
+fn work_in(words: Str) -> List<Text> {
+  words.lines().filter(text => text.starts_with("Rows ")).map(text => "{text.cut(':').1 else ""}")
+}
+
+fn expect_band_then_shorter_sleeve(pairs: Int, rows: Int, straight_rows: Straight) {
+  planned = sleeve(41, pairs, rows, straight_rows)
+  words = write(planned)
+  knitted = knit(key, words)
+  expect (knitted[0], knitted.last(), knitted.size - 1) == (41, 41 + 2 * pairs, rows)
+  expect knitted[..straight_rows + 1].all(stitches => stitches == 41)
+  expect knitted == shaping.stitch_counts(planned)
+
+  band = straight_rows.round_up(2)
+  shorter = write(sleeve(41, pairs, rows - band))
+  expect knitted[band..] == knit(key, shorter)
+  expect work_in(words)[1..] == work_in(shorter)
+}
+
+test "above any band, a sleeve of up to 60 rows is worded and knitted as one that much shorter" {
+  for rows in 4..=60 by 2 {
+    for straight_rows in 1..=rows - 2 {
+      for pairs in 1..=(rows - straight_rows) / 2 {
+        expect_band_then_shorter_sleeve(pairs, rows, straight_rows)
+      }
+    }
+  }
+}
+
+test "and so is the longest" {
+  (pairs, straight_rows) = each((4_999, 1), (3_089, 20), (7, 4_321), (1, 9_997), (1, 9_998))
+  expect_band_then_shorter_sleeve(pairs, 10_000, straight_rows)
 }
 
 test "the narrowest cuff has room for the key's increase row" { expect_words_to_make(3, 2, 4) }

@@ -1,9 +1,10 @@
 import ./calculator { Counts }
 import ./instructions
 import ./knitter { Mistake, knit, knit_listed }
+import ./sleeve { Straight }
 
-fn sleeve(pairs: Int, rows: Int) -> Sleeve {
-  Sleeve(Counts { cast_on: 40, top: 40 + 2 * pairs, rows })
+fn sleeve(pairs: Int, rows: Int, straight: Straight = 0) -> Sleeve {
+  Sleeve(Counts { cast_on: 40, top: 40 + 2 * pairs, rows }, straight)
 }
 
 test "no increase rows, or one" {
@@ -28,8 +29,8 @@ test "the stitches are given after every tenth row, and once after the last" {
   expect write(sleeve(11, 42)) == "rows 1, 3, 7, 11, 15, 19, 23, 27, 31, 35 [60 sts]; 39 [62 sts]"
 }
 
-fn expect_same_sleeve(pairs: Int, rows: Int) {
-  planned = sleeve(pairs, rows)
+fn expect_same_sleeve(pairs: Int, rows: Int, straight: Straight = 0) {
+  planned = sleeve(pairs, rows, straight)
   expect knit_listed(instructions.row_key, 40, rows, write(planned))
     == knit(instructions.key, instructions.write(planned))
 }
@@ -48,6 +49,14 @@ test "and for longer ones" (pairs: Pairs, right_side_rows: RightSideRows) {
 }
 
 test "and for the longest" { expect_same_sleeve(each(0, 1, 3_089, 4_999, 5_000), 10_000) }
+
+test "and for every one of up to 60 rows with a band" {
+  for rows in 2..=60 by 2 {
+    for straight in 1..=rows {
+      for pairs in 0..=(rows - straight) / 2 { expect_same_sleeve(pairs, rows, straight) }
+    }
+  }
+}
 
 // These show that the tests above would notice such a slip.
 test "a knitter who is given a wrong list goes wrong" {

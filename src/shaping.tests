@@ -1,7 +1,8 @@
 import ./calculator { Counts }
+import ./sleeve { Straight }
 
-fn sleeve(pairs: Int, rows: Int) -> Sleeve {
-  Sleeve(Counts { cast_on: 40, top: 40 + 2 * pairs, rows })
+fn sleeve(pairs: Int, rows: Int, straight: Straight = 0) -> Sleeve {
+  Sleeve(Counts { cast_on: 40, top: 40 + 2 * pairs, rows }, straight)
 }
 
 test "the spare rows are shared out along the arm" {
@@ -32,4 +33,9 @@ test "every small sleeve stays within a pair of stitches above a perfect taper" 
       for row in 0..=rows by 2 { expect counts[row] == 40 + 2 * (row * pairs).ceil_div(rows) }
     }
   }
+}
+
+test "with a band, rows are still numbered from the cuff" {
+  expect increase_rows(sleeve(6, 40, straight: each(9, 10))) == [11, 15, 21, 25, 31, 35]
+  expect stitch_counts(sleeve(2, 8, straight: 2)) == [40, 40, 40, 42, 42, 44, 44, 44, 44]
 }

@@ -103,7 +103,11 @@ pub spec fn has_band(sleeve: Sleeve, straight: Int) -> Bool {
 // The number of increase rows.
 pub fn Sleeve.pairs(self) -> Int { (@top - @cast_on) / 2 }
 
-pub fn Sleeve.right_side_rows(self) -> Int { @rows / 2 }
+// The rows above the band, which the increases are spread over.
+pub fn Sleeve.shaped_rows(self) -> Int { @rows - @band }
+
+// The right-side rows among those.
+pub fn Sleeve.right_side_rows(self) -> Int { @shaped_rows() / 2 }
 
 pub Unknittable is Shown {
   fn text(self) -> Text {

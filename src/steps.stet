@@ -12,15 +12,15 @@ pub data Repeat { intervals: List<Int>, times: Int }
 // `stitches` is what's on the needle after the last row.
 pub data Step { first_row: Int, last_row: Int, repeat: Repeat, stitches: Int }
 
-// A sleeve with no increases has no steps.
+// The steps start above the band. A sleeve with no increases has none.
 pub fn steps(sleeve: Sleeve) -> List<Step> {
   // Grouping neither moves, adds nor loses an increase.
   claim worked(result) == shaping.intervals(sleeve)
 
-  // What each step states is what a knitter has who has worked every step so far.
+  // What each step states is what a knitter has who has worked the band and every step so far.
   claim every index, step in result {
-    step.first_row == worked(result[..index]).sum() + 1
-      and step.last_row == worked(result[..index + 1]).sum()
+    step.first_row == sleeve.band + worked(result[..index]).sum() + 1
+      and step.last_row == sleeve.band + worked(result[..index + 1]).sum()
       and step.stitches == sleeve.cast_on + 2 * worked(result[..index + 1]).size
   }
 
@@ -35,11 +35,11 @@ pub fn steps(sleeve: Sleeve) -> List<Step> {
   }
 
   intervals = shaping.intervals(sleeve)
-  var grouped = List<Step>(), done = 0, row = 0
+  var grouped = List<Step>(), done = 0, row = sleeve.band
   while done < intervals.size {
     // The steps so far spell out exactly the intervals that are done.
     invariant 0 <= done <= intervals.size and worked(grouped) == intervals[..done]
-    invariant row == intervals[..done].sum()
+    invariant row == sleeve.band + intervals[..done].sum()
 
     repeat = first_repeat(intervals[done..])
     end = done + repeat.increases()
