@@ -2,7 +2,7 @@
 import unicode
 import ./calculator { Counts, OldCalculator }
 import ./shaping
-import ./sleeve { Sleeve, has_counts }
+import ./sleeve { Sleeve }
 
 // The stitches on the needle after each row. Item 0 is the cast-on.
 pub type Comparison { old_counts: List<Int>, new_counts: List<Int> }
@@ -14,7 +14,8 @@ pub type Disagreement =
   | different_ends
   | different_though_even
 
-// Python can't be proved to agree with the new shaping, so this checks that it does.
+// Python can't be proved to agree with the new shaping, so this checks that it does. It knows of no
+// band, so it shapes the rows above that as if they were a whole sleeve.
 pub fn compare(sleeve: Sleeve) -> Comparison {
   claim if succeeds {
     result.new_counts == shaping.stitch_counts(sleeve)
@@ -24,29 +25,39 @@ pub fn compare(sleeve: Sleeve) -> Comparison {
 
   claim if succeeds and must_match(sleeve) { result.old_counts == result.new_counts }
 
-  // The old counts are Python's own, for this sleeve, and are refused only if they disagree.
+  // Nor does the old shaping increase in the band.
+  claim if succeeds {
+    every row in 0..=sleeve.band { result.old_counts[row] == sleeve.cast_on }
+  }
+
+  // Above it, the old counts are Python's own, and are refused only if they disagree.
+  spec above_band = sleeve.rows - sleeve.band
   claim OldCalculator.stitch_counts.calls.size == 1
-  claim before OldCalculator.stitch_counts(asked) { has_counts(sleeve, asked) }
+  claim before OldCalculator.stitch_counts(asked) {
+    (asked.cast_on, asked.top, asked.rows) == (sleeve.cast_on, sleeve.top, above_band)
+  }
+
   claim if OldCalculator.stitch_counts failed _ { fails Disagreement.calculator_failed(_) }
   claim every OldCalculator.stitch_counts(_) returned answer {
-    if answer.size == sleeve.rows + 1
+    if answer.size == above_band + 1
         and answer[0] == sleeve.cast_on
-        and answer[sleeve.rows] == sleeve.top
-        and (not must_match(sleeve) or answer == shaping.stitch_counts(sleeve)) {
-      succeeds and result.old_counts == answer
+        and answer[above_band] == sleeve.top
+        and (not must_match(sleeve) or answer == shaping.stitch_counts(sleeve)[sleeve.band..]) {
+      succeeds and result.old_counts[sleeve.band..] == answer
     } else {
       fails
     }
   }
 
-  counts = Counts { cast_on: sleeve.cast_on, top: sleeve.top, rows: sleeve.rows }
-  old_counts = OldCalculator.stitch_counts(counts) catch e {
+  counts = Counts { cast_on: sleeve.cast_on, top: sleeve.top, rows: sleeve.shaped_rows() }
+  old_shaping = OldCalculator.stitch_counts(counts) catch e {
     fail Disagreement.calculator_failed(e.message)
   }
 
+  old_counts = List.filled(sleeve.band, sleeve.cast_on) + old_shaping
   new_counts = shaping.stitch_counts(sleeve)
   if old_counts.size != new_counts.size { fail Disagreement.different_rows }
-  if old_counts.first() != new_counts.first() or old_counts.last() != new_counts.last() {
+  if old_shaping.first() != new_counts.first() or old_counts.last() != new_counts.last() {
     fail Disagreement.different_ends
   }
 
@@ -57,7 +68,7 @@ pub fn compare(sleeve: Sleeve) -> Comparison {
 // Says that the increases divide evenly, as they do when there are none.
 spec fn must_match(sleeve: Sleeve) -> Bool {
   added = sleeve.top - sleeve.cast_on
-  added == 0 or sleeve.rows % added == 0
+  added == 0 or (sleeve.rows - sleeve.band) % added == 0
 }
 
 // Says whether every increase can have the same number of right-side rows to itself.

@@ -1,5 +1,7 @@
-fn sleeve(pairs: Int, rows: Int) -> Sleeve {
-  Sleeve(Counts { cast_on: 40, top: 40 + 2 * pairs, rows })
+import ./sleeve { Straight }
+
+fn sleeve(pairs: Int, rows: Int, straight: Straight = 0) -> Sleeve {
+  Sleeve(Counts { cast_on: 40, top: 40 + 2 * pairs, rows }, straight)
 }
 
 test "the real Python module agrees on every sleeve of up to 200 rows" {
@@ -25,9 +27,9 @@ test "and on longer ones that divide evenly" (pairs: u8, spare_rows: u8) {
   expect compared.old_counts == compared.new_counts
 }
 
-fn compare_with_old(take old_counts: List<Int>) -> Comparison {
+fn compare_with_old(take old_counts: List<Int>, planned: Sleeve = sleeve(1, 4)) -> Comparison {
   OldCalculator.stitch_counts.answer_next(old_counts)
-  compare(sleeve(1, 4))
+  compare(planned)
 }
 
 test "an old shaping that breaks the agreement is reported" {
@@ -48,6 +50,29 @@ test "when the increases don't divide evenly, only the ends have to agree" {
   expect compare(sleeve(2, 6)).old_counts == [40, 42, 42, 42, 42, 44, 44]
   OldCalculator.stitch_counts.answer_next([40, 42, 42, 42, 42, 42, 42])
   expect compare(sleeve(2, 6)) fails :different_ends
+}
+
+test "with a band, both stay on the cast-on, and then are as for a sleeve that much shorter" {
+  straight = each(1, 2, 7, 20)
+  band = straight.round_up(2)
+  for rows in 2..=40 by 2 {
+    for pairs in 1..=rows / 2 {
+      banded = compare(sleeve(pairs, band + rows, straight))
+      shorter = compare(sleeve(pairs, rows))
+      expect banded.old_counts == List.filled(band, 40) + shorter.old_counts
+      expect banded.new_counts == List.filled(band, 40) + shorter.new_counts
+      expect_true_table(banded, band + rows)
+    }
+  }
+}
+
+test "a band hides no disagreement" {
+  banded = sleeve(2, 6, straight: 2)
+  expect compare_with_old([], banded) fails :different_rows
+  expect compare_with_old([40, 40, 40, 42, 42, 44, 44], banded) fails :different_rows
+  expect compare_with_old([38, 42, 42, 44, 44], banded) fails :different_ends
+  expect compare_with_old([40, 42, 42, 42, 42], banded) fails :different_ends
+  expect compare_with_old([40, 42, 44, 44, 44], banded) fails :different_though_even
 }
 
 test "counts that match are shown with no marks" {
