@@ -1,4 +1,4 @@
-// sleeves --stitches N --rows N --over LENGTH [--compare] [--publish cm|in] CHART
+// sleeves --stitches N --rows N --over LENGTH [--straight N] [--compare] [--publish cm|in] CHART
 //
 // Prints the sleeve shaping for every size in a chart.
 import cli
@@ -10,16 +10,18 @@ import ./measurements { Gauge, Measure }
 import ./pattern { Section }
 import ./published
 import ./size_chart
+import ./sleeve { Straight }
 
 // Writes evenly spread sleeve shaping for each size in CHART, a CSV file with the columns size,
 // cuff, upper_arm and length. Give every length in the same unit.
 data Options {
   chart: cli.File,
-  stitches: Measure,  // the stitches across your gauge square
-  rows: Measure,      // the rows up your gauge square
-  over: Measure,      // the side of that square, such as 10 for cm or 4 for inches
-  compare: Bool,      // also show the old and new stitch counts, row by row
-  publish: Unit?,     // print one text for all sizes, from a chart and gauge in this unit
+  stitches: Measure,       // the stitches across your gauge square
+  rows: Measure,           // the rows up your gauge square
+  over: Measure,           // the side of that square, such as 10 for cm or 4 for inches
+  straight: Straight = 0,  // keep the first N rows above the cuff free of increases
+  compare: Bool,           // also show the old and new stitch counts, row by row
+  publish: Unit?,          // print one text for all sizes, from a chart and gauge in this unit
 }
 
 Options is cli.Cli {
@@ -41,13 +43,15 @@ fn main() -> u8 {
     or cli.read<Options> failed _
     or ((io.read_text failed _ or size_chart.read failed _) and result == 2)
 
-  // Once the chart is read, the pattern is written for all of its sizes, at the gauge that's given.
+  // Once the chart is read, the pattern is written for all of its sizes, with the options that are
+  // given.
   claim after size_chart.read(_, _) returned _ { pattern.write returned _ }
-  claim before pattern.write(gauge, sizes, with_comparison) {
+  claim before pattern.write(gauge, sizes, with_comparison, straight) {
     (any size_chart.read(_, _) returned listed { listed == sizes })
       and any cli.read<Options>(_, _, _, _, _) returned options {
         (gauge.stitches, gauge.rows, gauge.over) == (options.stitches, options.rows, options.over)
           and with_comparison == options.compare
+          and straight == options.straight
       }
   }
 
@@ -57,7 +61,7 @@ fn main() -> u8 {
   }
 
   // Exactly that pattern is printed, and the exit code says whether anything was withheld.
-  claim every pattern.write(gauge, _, _) returned sections {
+  claim every pattern.write(gauge, _, _, _) returned sections {
     every cli.read<Options>(_, _, _, _, _) returned options {
       if io.with_stdout failed _ {
         result == 3
@@ -77,7 +81,8 @@ fn main() -> u8 {
   }
 
   gauge = Gauge { stitches: options.stitches, rows: options.rows, over: options.over }
-  sections = pattern.write(gauge, sizes, with_comparison: options.compare)
+  sections =
+    pattern.write(gauge, sizes, with_comparison: options.compare, straight: options.straight)
   {
     match options.publish {
       some(unit) => print_text(published.write(gauge, unit, sections))

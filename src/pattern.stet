@@ -6,7 +6,9 @@ import ./instructions
 import ./measurements { Gauge }
 import ./size_chart { Name, SleeveSize }
 import ./sizing
-import ./sleeve { Sleeve, has_counts, has_too_few_rows, is_knittable, is_too_long }
+import ./sleeve {
+  Sleeve, Straight, has_band, has_counts, has_too_few_rows, is_knittable, is_too_long,
+}
 
 // What the pattern has to say about one size, however it's laid out.
 pub data Section { name: Name, outcome: Outcome }
@@ -15,21 +17,35 @@ pub type Outcome = shaped(sleeve: Sleeve, compared: Compared?) | withheld(proble
 
 pub type Compared = side_by_side(Text) | withheld(problem: Text)
 
-pub fn write(gauge: Gauge, sizes: [SleeveSize], with_comparison: Bool) -> List<Section> {
+pub fn write(
+  gauge: Gauge,
+  sizes: [SleeveSize],
+  with_comparison: Bool,
+  straight: Straight = 0,
+) -> List<Section> {
   // Every size has its own section, in the chart's order, whatever becomes of the others.
   claim result.size == sizes.size
-  claim every index, size in sizes { is_section_for(result[index], gauge, size, with_comparison) }
+  claim every index, size in sizes {
+    is_section_for(result[index], gauge, size, with_comparison, straight)
+  }
 
   var sections = List<Section>()
-  for size in sizes { sections.push(write_size(gauge, size, with_comparison)) }
+  for size in sizes {
+    sections.push(write_size(gauge, size, with_comparison, straight))
+  }
 
   sections
 }
 
-fn write_size(gauge: Gauge, size: SleeveSize, with_comparison: Bool) -> Section {
-  claim is_section_for(result, gauge, size, with_comparison)
+fn write_size(
+  gauge: Gauge,
+  size: SleeveSize,
+  with_comparison: Bool,
+  straight: Straight,
+) -> Section {
+  claim is_section_for(result, gauge, size, with_comparison, straight)
 
-  sleeve = sizing.size_sleeve(gauge, size.measurements) catch reason {
+  sleeve = sizing.size_sleeve(gauge, size.measurements, straight) catch reason {
     problem = "No instructions: {one_line("{reason}")}."
     return Section { name: size.name, outcome: :withheld(problem) }
   }
@@ -97,11 +113,18 @@ spec fn is_section_for(
   gauge: Gauge,
   size: SleeveSize,
   with_comparison: Bool,
+  straight: Int,
 ) -> Bool {
   follows_answer = any OldCalculator.size_sleeve(asked_gauge, asked) returned counts {
     asked_gauge == gauge
       and asked == size.measurements
-      and is_right_for(section, counts, sizing.fits(counts, gauge, asked), with_comparison)
+      and is_right_for(
+        section,
+        counts,
+        sizing.fits(counts, gauge, asked),
+        with_comparison,
+        straight,
+      )
   }
 
   has_failed = any OldCalculator.size_sleeve(asked_gauge, asked) failed _ {
@@ -119,16 +142,35 @@ spec fn is_one_line(text: Str) -> Bool {
   every byte in text.bytes { byte >= ' ' and byte != 127 }
 }
 
-spec fn is_right_for(section: Section, counts: Counts, fits: Bool, with_comparison: Bool) -> Bool {
-  if fits and is_knittable(counts, 0) { return has_instructions(section, counts, with_comparison) }
-  if fits and has_too_few_rows(counts, 0) { return says_too_few_rows(section, counts) }
-  if fits and is_too_long(counts, 0) { return says_too_long(section, counts) }
+spec fn is_right_for(
+  section: Section,
+  counts: Counts,
+  fits: Bool,
+  with_comparison: Bool,
+  straight: Int,
+) -> Bool {
+  if fits and is_knittable(counts, straight) {
+    return has_instructions(section, counts, with_comparison, straight)
+  }
+
+  if fits and has_too_few_rows(counts, straight) {
+    return says_too_few_rows(section, counts, straight)
+  }
+
+  if fits and is_too_long(counts, straight) { return says_too_long(section, counts) }
   is_withheld(section)
 }
 
-spec fn has_instructions(section: Section, counts: Counts, with_comparison: Bool) -> Bool {
+spec fn has_instructions(
+  section: Section,
+  counts: Counts,
+  with_comparison: Bool,
+  straight: Int,
+) -> Bool {
   :shaped(sleeve, compared) = section.outcome else return false
-  has_counts(sleeve, counts) and (compared is not none) == with_comparison
+  has_counts(sleeve, counts)
+    and has_band(sleeve, straight)
+    and (compared is not none) == with_comparison
 }
 
 // Says that the section has a reason, and nothing else.
@@ -136,11 +178,13 @@ spec fn is_withheld(section: Section) -> Bool {
   section.outcome is :withheld(problem) and problem.starts_with("No instructions: ")
 }
 
-spec fn says_too_few_rows(section: Section, counts: Counts) -> Bool {
+spec fn says_too_few_rows(section: Section, counts: Counts, straight: Int) -> Bool {
   :withheld(problem) = section.outcome else return false
   added = counts.top - counts.cast_on
   reason = "too few rows: adding {added} stitches in pairs on right-side rows takes {added} rows"
-  is_withheld(section) and problem == "No instructions: {reason}, and this size has {counts.rows}."
+  left = if counts.rows > straight { counts.rows - straight } else { 0 }
+  has = if straight > 0 { "{left} after its straight rows" } else { "{counts.rows}" }
+  is_withheld(section) and problem == "No instructions: {reason}, and this size has {has}."
 }
 
 spec fn says_too_long(section: Section, counts: Counts) -> Bool {

@@ -125,6 +125,15 @@ expect_text out 'Size Long: row 1, then every 2 rows, the last on row 9999 [1004
 expect_text out ', 68, 10040) sts at the underarm.'
 test "$(grep -c '^Old and new' out)" = 1001
 
+# The longest sleeve again, with as many increases as fit above a band, and with one too many.
+echo 'Banded,20,5010,3571.5' >> large.csv
+expect_exit 1 "$PROGRAM" $gauge --straight 19 --compare large.csv
+expect_text out 'Rows 21-10000: [Inc row, 1 row straight] 4990 times. (10020 sts)'
+expect_text out '10000  WS    10020  10020'
+expect_text err 'takes 10000 rows, and this size has 9981 after its straight rows.'
+test "$(grep -c '^Rows 1-20: 20 rows straight' out)" = 1001
+test "$(grep -c '^Old and new' out)" = 1001
+
 # That's far more than a pipe holds, so a reader that stops early ends the program, quietly.
 { "$PROGRAM" $gauge --compare large.csv 2> err || echo $? > code; } | head -n 1 > out
 test "$(cat code)" = 141
