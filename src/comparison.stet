@@ -73,6 +73,8 @@ spec fn must_match(sleeve: Sleeve) -> Bool {
 
 // Says whether every increase can have the same number of right-side rows to itself.
 fn divides_evenly(sleeve: Sleeve) -> Bool {
+  claim result == must_match(sleeve)
+
   sleeve.pairs() == 0 or sleeve.right_side_rows() % sleeve.pairs() == 0
 }
 
