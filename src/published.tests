@@ -2,12 +2,23 @@ import glue
 import ./calculator { OldCalculator }
 import ./knitter { her_figure, knit, knit_published }
 import ./size_chart
+import ./sleeve { Straight }
 
 // At this gauge, a centimeter is two stitches or two rows.
 const square = Gauge { stitches: 20, rows: 20, over: 10 }
 
-fn sections_for(gauge: Gauge, sizes: Str, with_comparison: Bool = false) -> List<Section> {
-  pattern.write(gauge, size_chart.read("size,cuff,upper_arm,length\n{sizes}"), with_comparison)
+fn sections_for(
+  gauge: Gauge,
+  sizes: Str,
+  with_comparison: Bool = false,
+  straight: Straight = 0,
+) -> List<Section> {
+  pattern.write(
+    gauge,
+    size_chart.read("size,cuff,upper_arm,length\n{sizes}"),
+    with_comparison,
+    straight,
+  )
 }
 
 fn publish(sizes: Str, gauge: Gauge = square) -> Text {
@@ -55,8 +66,9 @@ fn chart_row(name: Str, size: Drawn) -> Text {
 test "every knitter gets her own size, and a withheld one no figure" (chart: Chart) {
   gauge = Gauge { stitches: 22, rows: 30, over: 10 }
   (chart_unit, scale) = each((Unit.cm, 1.0), (Unit.inch, 2.54))
+  straight: Straight = each(0, 21)
   rows = List.filled_by(chart.size, at => chart_row("{at}XL", chart[at]))
-  sections = sections_for(gauge, rows.join(""))
+  sections = sections_for(gauge, rows.join(""), straight: straight)
   text = write(gauge, chart_unit, sections)
   if sections.all(section => section.problem() is not none) {
     expect text == sections.map(part => "Size {part.name.text}: {part.text()}").join("")
@@ -77,6 +89,7 @@ test "every knitter gets her own size, and a withheld one no figure" (chart: Cha
 
     counts = knit_published(text, name)
     expect counts == knit(instructions.key, section.text())
+    expect counts.first_items(straight + 1).all(stitches => stitches == counts[0])
 
     last_row = counts.size - 1
     made = [F64(counts[0]) / 2.2, F64(counts[last_row]) / 2.2, F64(last_row) / 3.0]
