@@ -648,8 +648,10 @@ fn readme_examples() -> List<Text> {
 }
 
 test "the README's example does what it shows" with scenarios {
-  [chart, command, size_s, table_excerpt, publish_command, measurements, key, work] =
-    readme_examples() else panic("expected eight blocks")
+  examples = readme_examples()
+  [chart, command, size_s, table_excerpt, band_command, banded_s] =
+    examples[..6] else panic("expected six blocks before publishing")
+  [publish_command, measurements, key, work] = examples[6..] else panic("expected four more blocks")
   expect chart == pullover
 
   scenarios.run(main, autostart: false, files: [("examples/pullover.csv", pullover)], () => {
@@ -670,6 +672,10 @@ test "the README's example does what it shows" with scenarios {
     (table_start, some(later_row)) = table_excerpt.cut_text("...\n") else panic("expected a gap")
     expect first_size.starts_with("{instructions.key}\n{size_s}\n{table_start}")
     expect first_size.contains("\n{later_row}")
+
+    banded = run_command(band_command.trim().trim_prefix("tmp/main "))
+    expect banded.exit_code == 0 and banded.stderr == ""
+    expect banded.stdout.starts_with("{instructions.key}\n{banded_s}\n")
 
     expect run_command(publish_command.trim().trim_prefix("tmp/main "))
       == CommandResult { stdout: "{measurements}\n{key}\n{work}" }
