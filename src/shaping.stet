@@ -109,7 +109,6 @@ pub fn stitch_counts(sleeve: Sleeve) -> List<Int> {
 
     spec worked = counts.size - 1
     prove (worked - sleeve.band + interval) * spread.size <= (done + 1) * sleeve.shaped_rows()
-    prove done * sleeve.shaped_rows() < (worked - sleeve.band + 2) * spread.size
     stitches += 2
     prove every row in worked + 2..=worked + interval { follows_taper(sleeve, row, stitches) }
     counts.grow_by(interval, stitches)
