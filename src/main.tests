@@ -197,6 +197,48 @@ test "a mistake in the input gives no instructions at all" with scenarios {
   })
 }
 
+// Expects the whole chart, headings and all, to give no pattern and just this message.
+fn expect_refusal(chart: Str, message: Str, options: Str = "") {
+  scenarios.run(main, autostart: false, files: [("chart.csv", chart)], () => {
+    expect run_command("--stitches 22 --rows 30 --over 10 {options} chart.csv")
+      == CommandResult { exit_code: 2, stderr: "sleeves: {message}\n" }
+  })
+}
+
+test "ditto marks can't join two sizes' rows" with scenarios {
+  chart = each(
+    "size,yarn,cuff,upper_arm,length\nS,merino,20,30,43\nM,\",22,34,43\nL,\",23,38,44\n",
+    "size,cuff,upper_arm,length,yarn\nS,20,30,43,merino\nM,22,34,43,\"\nL,23,38,44,\"\n",
+  )
+  expect_refusal(
+    chart,
+    "a cell has both a line break and a comma, as when a stray quote joins two rows, on line 3",
+  )
+}
+
+test "a note may have a line break or a comma" with scenarios {
+  chart = "size,cuff,upper_arm,length,notes\nS,20,30,43,\"merino\nheld double\"\n"
+    + "M\u{3001}L,22,34,43,\"merino, held double\"\n"
+  scenarios.run(main, autostart: false, files: [("chart.csv", chart)], () => {
+    expect run_command("--stitches 22 --rows 30 --over 10 chart.csv") == CommandResult {
+      stdout: instructions.key + """
+
+        Size S
+        Cast on 44 sts and work the cuff, ending with a WS row.
+        Rows 1-10: Inc row, 9 rows straight. (46 sts)
+        Rows 11-130: [Inc row, 11 rows straight] 10 times. (66 sts)
+        You have 66 sts at the underarm, 130 rows above the cuff.
+
+        Size M\u{3001}L
+        Cast on 48 sts and work the cuff, ending with a WS row.
+        Rows 1-130: [Inc row, 9 rows straight] 13 times. (74 sts)
+        You have 74 sts at the underarm, 130 rows above the cuff.
+
+        """,
+    }
+  })
+}
+
 test "a name can't clear the screen" with scenarios {
   with_chart("S\u{1b}[2J,20,30,43\n", () => {
     expect run_command("--stitches 22 --rows 30 --over 10 chart.csv") == CommandResult {
