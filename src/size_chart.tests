@@ -94,6 +94,46 @@ test "nor hides a half-written size" (layouts: List<Layout>, rows: List<EmptyRow
   expect refusal(chart) == "{mistake}, on line {index + 1}"
 }
 
+// What may be typed in a column that we ignore. A slip has a quote that isn't one of a pair.
+table Remark | typed: Str                | is_slip: Bool {
+  nothing    | ""                        | false
+  word       | "merino"                  | false
+  with_comma | "\"merino, double\""      | false
+  two_lines  | "\"merino\nheld double\"" | false
+  ditto      | "\""                      | true
+  inches     | "5\""                     | true
+  unclosed   | "\"merino"                | true
+}
+
+// The headings, a row for a remark alone, and three sizes that share no measurement.
+const typed_rows: List<Text> = [
+  "size,cuff,upper_arm,length", ",,,", "S,20,30,43", "M,22,34,44", "L,23,38,45",
+]
+
+test "a chart that's accepted has every size that was typed, with its own measurements" (
+  remarks: [Remark; 5],
+) {
+  column = each(0..5)
+  ending = each("\n", "\r\n", "\r")
+  var chart = ""
+  for at, row in typed_rows {
+    var cells = row.split(',').list()
+    cells.insert(column, remarks[at].typed)
+    chart.add(cells.join(",") + if remarks[at].is_slip { ending } else { "\n" })
+  }
+
+  sizes = read(chart) catch _ {
+    expect remarks.any(remark => remark.is_slip)
+    return
+  }
+
+  expect sizes.map(size => (size.name.text, size.measurements)) == [
+    ("S", Measurements { cuff: 20, upper_arm: 30, length: 43 }),
+    ("M", Measurements { cuff: 22, upper_arm: 34, length: 44 }),
+    ("L", Measurements { cuff: 23, upper_arm: 38, length: 45 }),
+  ]
+}
+
 test "a mistake is reported with its place" {
   expect refusal(heading + "S,0,30,44") == "cuff: must be above 0, on line 2"
   expect refusal(heading + "S,20,30cm,44")
