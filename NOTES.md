@@ -30,6 +30,8 @@
 11. No published name has a comma or a round bracket, which would put me on the wrong figures.
 12. With `--straight N`, no increase falls in the first N rows, and the sleeve starts and finishes on
     the same counts as without it.
+13. If I get a pattern, every size that I typed on a line of its own is in it, with its instructions
+    or its reason, from that line's measurements.
 
 ## Other rules
 - The old sizing rounds the cuff to the nearest stitch, the stitches to add to the nearest pair, and
@@ -61,6 +63,7 @@
   headings are on the first row that isn't empty.
 - One mistake in the chart stops the whole run. That includes a blank or repeated size name, one with
   a control character, and a chart with no sizes.
+- In a cell with a comma, a line break is an LF or a CR, and the comma is the plain one, U+002C.
 - A name is repeated if it differs from another only in its kind or number of spaces, in invisible
   characters or in how an accent is stored. Case counts, so "6m" and "6M" are two sizes.
 - The unit after `--publish` is `cm` or `in`, in lower case.

@@ -70,11 +70,19 @@ fn read_sizes(text: Str, is_for_publishing: Bool) -> List<SleeveSize> {
 // A spreadsheet saves an empty row as a line of commas.
 fn next_filled_row(edit reader: csv.Reader) -> Bool {
   while reader.next() {
+    if reader.row.any(cell => could_hide_a_row(cell)) {
+      problem = "a cell has both a line break and a comma, as when a stray quote joins two rows"
+      fail BadChart { message: "{problem}, on line {reader.line}" }
+    }
+
     if reader.row.any(cell => not cell.is_blank()) { return true }
   }
 
   false
 }
+
+// To CSV, all that's between two ditto marks is one quoted cell, in whichever column they are.
+fn could_hide_a_row(cell: Str) -> Bool { cell.has(',') and (cell.has('\n') or cell.has('\r')) }
 
 fn find_columns(reader: csv.Reader) -> Columns {
   Columns {

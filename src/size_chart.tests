@@ -134,6 +134,25 @@ test "a chart that's accepted has every size that was typed, with its own measur
   ]
 }
 
+test "a cell with a line break and a comma is reported on the line where its row begins" {
+  cell = each("\"a,\nb\"", "\"a\r\n,b\"", "\"a\r,b\"")
+  noted = "size,cuff,upper_arm,length,notes\nS,20,30,43,\"held\ndouble\"\n\n"
+  (chart, line) = each(
+    ("\nsize,cuff,upper_arm,length,{cell}\nS,20,30,43,", 2),
+    ("{noted}{cell},22,34,43,", 5),
+    ("{noted}M,22,{cell},43,", 5),
+    ("{noted},,,,{cell}", 5),
+    ("{noted}M,\"\n\",{cell}", 5),
+  )
+  problem = "a cell has both a line break and a comma, as when a stray quote joins two rows"
+  expect refusal(chart) == "{problem}, on line {line}"
+}
+
+test "a row may have a line break in one cell and a comma in another" {
+  expect read("size,cuff,upper_arm,length,yarn,notes\nS,20,30,44,\"a\nb\",\"c, d\"")
+    == read(heading + "S,20,30,44")
+}
+
 test "a mistake is reported with its place" {
   expect refusal(heading + "S,0,30,44") == "cuff: must be above 0, on line 2"
   expect refusal(heading + "S,20,30cm,44")
