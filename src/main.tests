@@ -465,6 +465,14 @@ test "a name with a round bracket stops only a published pattern" with scenarios
   })
 }
 
+test "a name with an ideographic comma isn't published" with scenarios {
+  expect_refusal(
+    "size,cuff,upper_arm,length\nS\u{3001}M,20,30,43\nL,23,38,44\n",
+    "size: a published name can't have a comma or a round bracket, on line 2",
+    options: "--publish cm",
+  )
+}
+
 test "a pattern can be published in no other unit" with scenarios {
   unit = each("mm", "inch", "CM", "")
   with_chart("S,200,300,430\n", () => {
