@@ -120,7 +120,17 @@ fn separates_figures(c: Char) -> Bool {
 
 // Says that the name has no comma or round bracket, so it takes one place in a list of sizes.
 pub spec fn is_one_item(name: Name) -> Bool {
-  not name.text.chars.any(c => c == ',' or c == '(' or c == ')')
+  not name.text.chars.any(c => is_comma(Int(c)) or is_round_bracket(Int(c)))
+}
+
+// The plain, Arabic, ideographic, small, small ideographic, full-width and half-width commas.
+spec fn is_comma(code: Int) -> Bool {
+  code is 0x2c | 0x60c | 0x3001 | 0xfe50 | 0xfe51 | 0xff0c | 0xff64
+}
+
+// The plain, small and full-width pairs.
+spec fn is_round_bracket(code: Int) -> Bool {
+  code is 0x28 | 0x29 | 0xfe59 | 0xfe5a | 0xff08 | 0xff09
 }
 
 // Returns the same text for names that a reader couldn't tell apart on the page.

@@ -237,7 +237,10 @@ test "a name with a control character anywhere in it is refused" {
 }
 
 test "a name with a comma or a round bracket is a mistake only when publishing" {
-  mark = each(",", "(", ")", "\u{ff0c}", "\u{ff08}", "\u{ff09}")
+  mark = each(
+    each(",", "\u{60c}", "\u{3001}", "\u{fe50}", "\u{fe51}", "\u{ff0c}", "\u{ff64}"),
+    each("(", ")", "\u{fe59}", "\u{fe5a}", "\u{ff08}", "\u{ff09}"),
+  )
   name = each("{mark}M", "M{mark} tall", "M{mark}")
   chart = "{heading}S,20,30,44\n\n\"{name}\",22,34,44"
   expect read(chart)[1].name.text == name
@@ -249,6 +252,11 @@ test "a name with a comma or a round bracket is a mistake only when publishing" 
 test "other names and other columns are published as they are" {
   chart = "size,cuff,upper_arm,length,notes (any)\nM/L [2-4 y.],20,30,44,\"snug, (new)\""
   expect read(chart, is_for_publishing: true) == read(chart)
+}
+
+test "marks that are only like a comma or a round bracket are published" {
+  mark = each("\u{60d}", "\u{201a}", "\u{3002}", "\u{fe10}", "\u{fe52}", "\u{fe5b}", "\u{ff65}")
+  expect read("{heading}S{mark}M,20,30,44", is_for_publishing: true)[0].name.text == "S{mark}M"
 }
 
 test "damage to a chart never causes a panic" (position: u8, replacement: Char) {
