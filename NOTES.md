@@ -74,4 +74,5 @@
 - A size's published line is never wrapped. It reads "row 1, then every 10 rows" if there are four
   or more increase rows, all equally far apart, however many straight rows follow the last.
 - With `--publish`, a name with a comma or a round bracket is a mistake in the chart, even if that
-  size would be withheld. Their full-width forms count too.
+  size would be withheld. Besides the plain ones, just these count: the commas U+060C, U+3001,
+  U+FE50, U+FE51, U+FF0C and U+FF64, and the brackets U+FE59, U+FE5A, U+FF08 and U+FF09.

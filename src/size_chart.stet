@@ -113,9 +113,10 @@ fn read_name(reader: csv.Reader, column: Int) -> Name {
   Name { text: name }
 }
 
-// A knitter finds her place in "S (M, L)" by these, and their full-width forms look the same.
+// A knitter finds her place in "S (M, L)" by these, and reads their other forms the same way.
 fn separates_figures(c: Char) -> Bool {
-  c is ',' | '(' | ')' | '\u{ff0c}' | '\u{ff08}' | '\u{ff09}'
+  c is ',' | '\u{60c}' | '\u{3001}' | '\u{fe50}' | '\u{fe51}' | '\u{ff0c}' | '\u{ff64}'
+    or c is '(' | ')' | '\u{fe59}' | '\u{fe5a}' | '\u{ff08}' | '\u{ff09}'
 }
 
 // Says that the name has no comma or round bracket, so it takes one place in a list of sizes.
