@@ -248,6 +248,20 @@ test "a name can't clear the screen" with scenarios {
   })
 }
 
+test "a blank braille cell is no name" with scenarios {
+  expect_refusal(
+    "size,cuff,upper_arm,length\nS,20,30,43\n\u{2800},22,34,43\n",
+    "size: is blank, on line 3",
+  )
+}
+
+test "a direction mark in a name is pointed out" with scenarios {
+  expect_refusal(
+    "size,cuff,upper_arm,length\nS\u{200e},20,30,43\n",
+    "size: has a character that can't be printed (U+200E), on line 2",
+  )
+}
+
 test "every part of the gauge has to be given, and above 0" with scenarios {
   with_chart("S,20,30,43\n", () => {
     for gauge in ["--stitches 20 --rows 28", "--stitches 20 --rows 28 --over 0"] {
