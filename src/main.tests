@@ -243,7 +243,7 @@ test "a name can't clear the screen" with scenarios {
   with_chart("S\u{1b}[2J,20,30,43\n", () => {
     expect run_command("--stitches 22 --rows 30 --over 10 chart.csv") == CommandResult {
       exit_code: 2,
-      stderr: "sleeves: size: must be a name with no line breaks, on line 2\n",
+      stderr: "sleeves: size: has a character that can't be printed (U+001B), on line 2\n",
     }
   })
 }

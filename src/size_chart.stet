@@ -5,8 +5,11 @@ import ./measurements { Measure, Measurements, Number }
 
 // What a size is printed under. Only this module can make one.
 pub type Name { pub readonly text: Text }
-  // It's never blank, nor just spaces and invisible characters such as a soft hyphen.
-  claim @text.chars.any(c => not c.is_space() and not unicode.is_default_ignorable(c))
+  // It's never blank, nor just spaces, blank braille cells and invisible characters such as a soft
+  // hyphen.
+  claim @text.chars.any(
+    c => not (c.is_space() or c == '\u{2800}' or unicode.is_default_ignorable(c))
+  )
   // It has no control character, which could add a line to the pattern or clear the screen.
   claim not @text.chars.any(c => c.is_unsafe_to_print())
 

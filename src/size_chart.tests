@@ -79,7 +79,7 @@ test "a chart's layout never changes its sizes" (layouts: List<Layout>, rows: Li
 }
 
 test "nor hides a half-written size" (layouts: List<Layout>, rows: List<EmptyRow>) {
-  no_name = "size: must be a name with no line breaks"
+  no_name = "size: is blank"
   no_number = "is empty, but must be a number with at most 4 decimal places"
   (size, mistake) = each(
     (["S", "", "", ""], "cuff: {no_number}"),
@@ -163,9 +163,9 @@ test "a mistake is reported with its place" {
     == "length: must be a number with at most 4 decimal places, on line 2"
   expect refusal(heading + "S,20,30")
     == "a row has a different number of cells than the header, on line 2"
-  expect refusal(heading + ",20,30,44") == "size: must be a name with no line breaks, on line 2"
+  expect refusal(heading + ",20,30,44") == "size: is blank, on line 2"
   expect refusal(heading + "\"S\nM\",20,30,44")
-    == "size: must be a name with no line breaks, on line 2"
+    == "size: has a character that can't be printed (U+000A), on line 2"
   expect refusal("size,cuff,length\nS,20,44")
     == "upper_arm: there's no column with this name, on line 1"
   expect refusal("size,cuff,Cuff,upper_arm,length\nS,20,21,30,44")
@@ -192,12 +192,19 @@ table Glyph  | usual: Str | pasted: Str {
   squared    | "\u{b2}"   | "\u{feff}\u{b2}"
   gap_and_x  | " x"       | "\u{a0}x"
   gap_and_y  | " y"       | " \u{202f}y"
+  gap_and_z  | " z"       | "\u{2800}z"
+  just_z     | "z"        | "z\u{ad}"
 }
 
 type Glyphs = List<Glyph> where it.size <= 3
 
 type Unseen = Text
-  where it == "" or it == " " or it == "\u{a0}" or it == "\u{3000}" or it == "\u{ad}"
+  where it == ""
+    or it == " "
+    or it == "\u{a0}"
+    or it == "\u{3000}"
+    or it == "\u{ad}"
+    or it == "\u{2800}"
 
 test "two names are a repeat just when they look the same" (
   first: Glyphs,
@@ -217,8 +224,7 @@ test "two names are a repeat just when they look the same" (
 }
 
 test "a name that can't be seen is blank" (before: Unseen, after: Unseen) {
-  expect refusal("{heading}{before}{after},20,30,44")
-    == "size: must be a name with no line breaks, on line 2"
+  expect refusal("{heading}{before}{after},20,30,44") == "size: is blank, on line 2"
 }
 
 test "a name with a control character anywhere in it is refused" {
@@ -232,7 +238,40 @@ test "a name with a control character anywhere in it is refused" {
     // A tab around a name is only padding.
     expect read(chart) == read(heading + "SM,20,30,44")
   } else {
-    expect refusal(chart) == "size: must be a name with no line breaks, on line 2"
+    expect refusal(chart)
+      == "size: has a character that can't be printed (U+{code.hex(4).upper_ascii()}), on line 2"
+  }
+}
+
+// Whether a character leaves a mark, and how it's named if it can't be printed.
+table Pasted    | text: Str  | is_blank: Bool | unprintable: Str? {
+  letter        | "M"        | false          | none
+  braille_dot   | "\u{2801}" | false          | none
+  space         | " "        | true           | none
+  braille_blank | "\u{2800}" | true           | none
+  soft_hyphen   | "\u{ad}"   | true           | none
+  tab           | "\t"       | true           | "U+0009"
+  line_feed     | "\n"       | true           | "U+000A"
+  left_to_right | "\u{200e}" | true           | "U+200E"
+  escape        | "\u{1b}"   | false          | "U+001B"
+  delete        | "\u{7f}"   | false          | "U+007F"
+}
+
+test "a name is refused just when it's blank or can't be printed, and is told which" {
+  var parts = List.filled_by(each(0..4), _ => each(Pasted.all))
+  name = parts.map(part => part.text).join("")
+  chart = "{heading}\"{name}\",20,30,44"
+
+  // Spaces and tabs around a name are only padding.
+  while parts.first() is some(:space | :tab) { parts.remove(0) }
+  while parts.last() is some(:space | :tab) { parts.pop() }
+
+  if parts.all(part => part.is_blank) {
+    expect refusal(chart) == "size: is blank, on line 2"
+  } else if parts.filter_map(part => part.unprintable).first() is some(code) {
+    expect refusal(chart) == "size: has a character that can't be printed ({code}), on line 2"
+  } else {
+    expect read(chart)[0].name.text == parts.map(part => part.text).join("")
   }
 }
 
