@@ -32,6 +32,7 @@
     the same counts as without it.
 13. If I get a pattern, every size that I typed on a line of its own is in it, with its instructions
     or its reason, from that line's measurements.
+14. The reason given for refusing a chart is true of that chart.
 
 ## Other rules
 - The old sizing rounds the cuff to the nearest stitch, the stitches to add to the nearest pair, and
@@ -66,6 +67,11 @@
 - In a cell with a comma, a line break is an LF or a CR, and the comma is the plain one, U+002C.
 - A name is repeated if it differs from another only in its kind or number of spaces, in invisible
   characters or in how an accent is stored. Case counts, so "6m" and "6M" are two sizes.
+- A blank braille cell (U+2800) counts as a space in telling whether a name is blank or repeated, and
+  nowhere else. So a row that has only that for its name is a mistake, and not an empty row.
+- A name of only spaces and invisible characters is reported as blank, even if one of them can't be
+  printed. Any other that can't be printed is reported with the first such character, as in U+200E.
+  Spaces and tabs around a name are dropped first.
 - The unit after `--publish` is `cm` or `in`, in lower case.
 - Whether a published figure is the same for every size goes by the rounded figure, for each unit
   apart. A withheld size's `-` differs from any number, so the others' are then all written out.

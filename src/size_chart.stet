@@ -108,13 +108,20 @@ fn find_column(reader: csv.Reader, name: Str) -> Int {
 
 fn read_name(reader: csv.Reader, column: Int) -> Name {
   name = reader.row[column].trim_chars(padding)
-  is_invisible = name.chars.all(c => c.is_space() or unicode.is_default_ignorable(c))
-  if is_invisible or name.chars.any(c => c.is_unsafe_to_print()) {
-    fail mistake(reader, "size", "must be a name with no line breaks")
+  if name.chars.all(c => looks_like_space(c) or unicode.is_default_ignorable(c)) {
+    fail mistake(reader, "size", "is blank")
+  }
+
+  if name.char_list().first_where(c => c.is_unsafe_to_print()) is some(unprintable) {
+    code = Int(unprintable).hex(4).upper_ascii()
+    fail mistake(reader, "size", "has a character that can't be printed (U+{code})")
   }
 
   Name { text: name }
 }
+
+// Unicode doesn't call the blank braille cell a space, but it prints as one.
+fn looks_like_space(c: Char) -> Bool { c.is_space() or c == '\u{2800}' }
 
 // A knitter finds her place in "S (M, L)" by these, and reads their other forms the same way.
 fn separates_figures(c: Char) -> Bool {
@@ -141,7 +148,8 @@ spec fn is_round_bracket(code: Int) -> Bool {
 fn as_seen(name: Str) -> Text {
   var visible = ""
   for c in name.chars {
-    if not unicode.is_default_ignorable(c) { visible.push_char(c) }
+    if unicode.is_default_ignorable(c) { continue }
+    visible.push_char(if looks_like_space(c) { ' ' } else { c })
   }
 
   unicode.words(unicode.nfc(visible)).join(" ")
