@@ -239,6 +239,13 @@ test "a note may have a line break or a comma" with scenarios {
   })
 }
 
+test "a chart saved with semicolons is told to use commas" with scenarios {
+  expect_refusal(
+    "size;cuff;upper_arm;length\nS;20;30;43,5\n",
+    "size: there's no column with this name, on line 1 (cells must be separated by commas)",
+  )
+}
+
 test "a name can't clear the screen" with scenarios {
   with_chart("S\u{1b}[2J,20,30,43\n", () => {
     expect run_command("--stitches 22 --rows 30 --over 10 chart.csv") == CommandResult {
