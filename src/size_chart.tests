@@ -153,6 +153,34 @@ test "a row may have a line break in one cell and a comma in another" {
     == read(heading + "S,20,30,44")
 }
 
+test "a missing column is put down to the separator just when a heading has another one" {
+  names = ["size", "cuff", "upper_arm", "length", "notes"]
+  gaps = List.filled_by(4, _ => each(",", ";", "\t"))
+  left_out = each(0..5)
+  var line = ""
+  for at, name in names {
+    line.add((if at == left_out { "other" } else { name }) + (gaps.get(at) else ""))
+  }
+
+  // Semicolons and tabs further down say nothing about the headings.
+  chart = "\n{line}\nS;M,20,30,44,\tsnug"
+  hint = if gaps.all(gap => gap == ",") { "" } else { " (cells must be separated by commas)" }
+  if names[..4].first_where(name => not line.split(',').has(name)) is some(missing) {
+    expect refusal(chart) == "{missing}: there's no column with this name, on line 2{hint}"
+  } else {
+    expect read(chart) succeeds
+  }
+}
+
+test "a heading with a semicolon or a tab is remarked on only if a column is missing" {
+  other = each("yarn; needles", "yarn\tneedles", "yarn\t", "\t")
+  expect read("size,cuff,upper_arm,length,{other}\nS,20,30,44,") == read(heading + "S,20,30,44")
+  expect refusal("size,cuff,cuff,upper_arm,length,{other}")
+    == "cuff: two columns have this name, on line 1"
+  expect refusal("size,cuff,upper_arm,{other}")
+    == "length: there's no column with this name, on line 1 (cells must be separated by commas)"
+}
+
 test "a mistake is reported with its place" {
   expect refusal(heading + "S,0,30,44") == "cuff: must be above 0, on line 2"
   expect refusal(heading + "S,20,30cm,44")
