@@ -62,6 +62,8 @@
 - The chart's columns may be in any order and any case, with a space for the underscore. Other
   columns and empty rows are ignored, and so is a row that has something only in other columns. The
   headings are on the first row that isn't empty.
+- If a column is missing and any heading has a semicolon or a tab, the message adds that cells must be
+  separated by commas.
 - One mistake in the chart stops the whole run. That includes a blank or repeated size name, one with
   a control character, and a chart with no sizes.
 - In a cell with a comma, a line break is an LF or a CR, and the comma is the plain one, U+002C.

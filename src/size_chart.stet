@@ -103,7 +103,14 @@ fn find_column(reader: csv.Reader, name: Str) -> Int {
     fail mistake(reader, name, "two columns have this name")
   }
 
-  headings.find(name) else fail mistake(reader, name, "there's no column with this name")
+  if headings.find(name) is some(column) { return column }
+
+  var missing = mistake(reader, name, "there's no column with this name")
+  if reader.row.any(heading => heading.has(';') or heading.has('\t')) {
+    missing.message.add(" (cells must be separated by commas)")
+  }
+
+  fail missing
 }
 
 fn read_name(reader: csv.Reader, column: Int) -> Name {
