@@ -246,6 +246,14 @@ test "a chart saved with semicolons is told to use commas" with scenarios {
   )
 }
 
+test "a barcode pasted twice is too large, or below 0" with scenarios {
+  (sizes, message) = each(
+    ("S,20,30,43\nM,22,34,50123456789005012345678900\n", "length: is too large, on line 3"),
+    ("S,20,-50123456789005012345678900,43\n", "upper_arm: must be above 0, on line 2"),
+  )
+  expect_refusal("size,cuff,upper_arm,length\n{sizes}", message)
+}
+
 test "a name can't clear the screen" with scenarios {
   with_chart("S\u{1b}[2J,20,30,43\n", () => {
     expect run_command("--stitches 22 --rows 30 --over 10 chart.csv") == CommandResult {
