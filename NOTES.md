@@ -57,8 +57,10 @@
 - Each reason for withholding something is repeated on standard error, unless the output was lost.
 - A reason shows each line break or other control character in Python's message as U+FFFD.
 - A repeat in brackets has at most three increase rows.
-- Measurements and gauge are above 0, with at most four decimal places. Only a sleeve's rows have a
-  limit. Its stitches may be as many as a number can hold.
+- Measurements and gauge are above 0, with at most four decimal places, not counting zeros at the end.
+  A sleeve's stitches may be as many as a number can hold.
+- A measurement that isn't a plain number with at most four decimal places is reported as that, even
+  if it's negative or too large as well.
 - The chart's columns may be in any order and any case, with a space for the underscore. Other
   columns and empty rows are ignored, and so is a row that has something only in other columns. The
   headings are on the first row that isn't empty.

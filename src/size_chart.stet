@@ -166,12 +166,24 @@ fn read_measure(reader: csv.Reader, column: Int, heading: Str) -> Measure {
   wanted = "must be a number with at most {Number.places} decimal places"
   cell = reader.row[column].trim_chars(padding)
   if cell.is_empty() { fail mistake(reader, heading, "is empty, but {wanted}") }
+  if not is_properly_written(cell) { fail mistake(reader, heading, wanted) }
 
-  // Number.read would take a slip of the finger, such as 4e3, for 4,000.
-  if cell.lower_ascii().has('e') { fail mistake(reader, heading, wanted) }
+  too_small = "must be above 0"
+  if cell.starts_with("-") { fail mistake(reader, heading, too_small) }
+  number = Number.read(cell) else fail mistake(reader, heading, "is too large")
+  Measure.of(number) else fail mistake(reader, heading, too_small)
+}
 
-  number = Number.read(cell) else fail mistake(reader, heading, wanted)
-  Measure.of(number) else fail mistake(reader, heading, "must be above 0")
+// Number.read doesn't say why it refuses a cell, and would take a slip of the finger, such as 4e3,
+// for 4,000. Zeros at the end don't count as decimal places.
+fn is_properly_written(cell: Str) -> Bool {
+  unsigned = cell.strip_prefix("-") else cell.trim_prefix("+")
+  (whole, after_point) = unsigned.cut('.')
+  fraction = after_point else ""
+  digits = "{whole}{fraction}"
+  not digits.is_empty()
+    and digits.bytes.all(byte => byte.is_digit())
+    and (fraction.bytes.find_last_where(digit => digit != '0') else 0) < Number.places
 }
 
 fn mistake(reader: csv.Reader, heading: Str, problem: Str) -> BadChart {

@@ -109,6 +109,12 @@ for compare in '' --compare; do
   test "$(grep -c ': No instructions: the sleeve is too long' out)" = 4
 done
 
+# Anything larger is a mistake in the chart, even with ten million digits.
+{ printf 'size,cuff,upper_arm,length\nS,20,30,'; head -c 10000000 /dev/zero | tr '\0' 9; } > huge.csv
+expect_exit 2 timeout 10 "$PROGRAM" $gauge huge.csv
+expect_text err 'sleeves: length: is too large, on line 2'
+test ! -s out
+
 # Nothing limits the number of sizes, so try 1,000, and the longest sleeve with the most increases.
 {
   echo 'size,cuff,upper_arm,length'
