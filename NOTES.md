@@ -1,12 +1,7 @@
 # Notes
 
 ## Open questions
-- Is one more straight row right for an odd `--straight N`? Row N + 1 is then a wrong-side row, so
-  starting the increases there would break rule 2. For now the band has N + 1 rows, and its line says
-  so: `--straight 21` gives "Rows 1-22: 22 rows straight."
-- With `--straight` and `--compare`, should the Old column have the band too? The old calculator
-  knows of no band, and its shaping of the whole sleeve would break rule 4. For now it's asked to
-  shape just the rows above the band, and both columns stay on the cast-on until then.
+None.
 
 ## Rules that must always hold
 1. If I follow the words, I have the stated stitches after every line, and I finish on the size's
@@ -44,7 +39,9 @@
 - An odd N withholds just the sizes that N + 1 would, but the reason gives their rows less N.
 - The limit of 10,000 rows counts the band's rows too.
 - A sleeve that narrows toward the top is withheld, with that reason. That goes by the rounded
-  counts, so one that narrows by a stitch or less is worked straight.
+  counts: it's withheld if its upper arm measures more than one stitch less than the rounded cast-on,
+  and is otherwise worked straight. So one that narrows by less than a stitch can be withheld, if its
+  cuff was rounded up.
 - The increases "divide evenly" when their pairs divide the number of right-side rows above any band,
   or there are none. A sleeve with none is worked straight.
 - A size is also withheld if it has no rows, or fewer than 3 stitches at the cuff, which an increase

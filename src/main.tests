@@ -60,6 +60,25 @@ test "a size that narrows is withheld" with scenarios {
   })
 }
 
+test "whether a size narrows goes by its rounded cast-on" with scenarios {
+  // Both cuffs get 50 sts. Level narrows by 1.4 sts to 49, and Less by only 0.6, but to 48.9.
+  with_chart("Level,50.4,49,20\nLess,49.5,48.9,20\n", () => {
+    result = run_command("--stitches 10 --rows 10 --over 10 chart.csv")
+    expect result.exit_code == 1
+    expect result.stdout == instructions.key + """
+
+      Size Level
+      Cast on 50 sts and work the cuff, ending with a WS row.
+      Rows 1-20: 20 rows straight. (50 sts)
+      You have 50 sts at the underarm, 20 rows above the cuff.
+
+      Size Less
+      No instructions: the upper arm (48 sts) is narrower than the cuff (50 sts).
+
+      """
+  })
+}
+
 // At this gauge, a centimeter is two stitches or two rows.
 const square = "--stitches 20 --rows 20 --over 10"
 
