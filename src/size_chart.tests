@@ -36,6 +36,10 @@ test "other columns may share a heading, or have a note on a row of its own" {
   expect read(chart) == read(heading + "S,20,30,44")
 }
 
+test "a decimal comma spills into a notes column, as the README warns" {
+  expect read("size,cuff,upper_arm,length,notes\nS,8,12,17,5") == read(heading + "S,8,12,17")
+}
+
 type Place = Int where 0 <= it <= 7
 type OtherText = Text where it == "" or it == " " or it == "unit" or it == "Unit" or it == "12"
 

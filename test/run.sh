@@ -79,6 +79,12 @@ printf 'size,cuff,upper_arm,length\nS,20,30,43\nHalf,24,34,43\n' > fraction.csv
 expect_exit 101 "$broken_program" $gauge fraction.csv
 test ! -s out
 
+# Without its folder, the old calculator can't start.
+rm -r "$broken_program.foreign"
+expect_exit 2 "$broken_program" $gauge chart.csv
+expect_text err '.foreign'
+test ! -s out
+
 expect_exit 2 "$PROGRAM" $gauge missing
 expect_text err 'no such file or folder'
 
