@@ -1,7 +1,12 @@
 # Notes
 
 ## Open questions
-None.
+- Should a note that's only a line break be refused too? It's accepted, as the owner asked of a note
+  with no comma, but it leaves a narrow gap in rule 13. If one line ends with a ditto mark and the next
+  begins with one, they're joined with no comma between the quotes. The joined row is refused for its
+  number of cells, unless that happens to match the headings'. Under
+  `yarn,size,cuff,upper_arm,length,a,b,c,d,e`, the short lines `wool,S,20,30,43,"` and `",M,22,34,43`
+  do match, and M is read as a part of S's notes.
 
 ## Rules that must always hold
 1. If I follow the words, I have the stated stitches after every line, and I finish on the size's
@@ -65,7 +70,8 @@ None.
   separated by commas.
 - One mistake in the chart stops the whole run. That includes a blank or repeated size name, one with
   a control character, and a chart with no sizes.
-- In a cell with a comma, a line break is an LF or a CR, and the comma is the plain one, U+002C.
+- For the rule that no cell has both a line break and a comma, a line break is an LF or a CR, and a
+  comma is only the plain one.
 - A name is repeated if it differs from another only in its kind or number of spaces, in invisible
   characters or in how an accent is stored. Case counts, so "6m" and "6M" are two sizes.
 - A blank braille cell (U+2800) counts as a space in telling whether a name is blank or repeated, and
