@@ -1,13 +1,5 @@
 # Notes
 
-## Open questions
-- Should a note that's only a line break be refused too? It's accepted, as the owner asked of a note
-  with no comma, but it leaves a narrow gap in rule 13. If one line ends with a ditto mark and the next
-  begins with one, they're joined with no comma between the quotes. The joined row is refused for its
-  number of cells, unless that happens to match the headings'. Under
-  `yarn,size,cuff,upper_arm,length,a,b,c,d,e`, the short lines `wool,S,20,30,43,"` and `",M,22,34,43`
-  do match, and M is read as a part of S's notes.
-
 ## Rules that must always hold
 1. If I follow the words, I have the stated stitches after every line, and I finish on the size's
    stitch and row counts.
@@ -31,7 +23,8 @@
 12. With `--straight N`, no increase falls in the first N rows, and the sleeve starts and finishes on
     the same counts as without it.
 13. If I get a pattern, every size that I typed on a line of its own is in it, with its instructions
-    or its reason, from that line's measurements.
+    or its reason, from that line's measurements. The one limit is that two stray quotes with no
+    comma between them can still join two short rows.
 14. The reason given for refusing a chart is true of that chart.
 
 ## Other rules

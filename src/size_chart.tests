@@ -157,6 +157,12 @@ test "a row may have a line break in one cell and a comma in another" {
     == read(heading + "S,20,30,44")
 }
 
+// This is the limit on rule 13 in NOTES.md. Here M's row becomes a part of S's notes.
+test "a note may be only a line break, though that lets two stray quotes join two short rows" {
+  chart = "yarn,size,cuff,upper_arm,length,a,b,c,d,e\nwool,S,20,30,43,\"\n\",M,22,34,43"
+  expect read(chart) == read(heading + "S,20,30,43")
+}
+
 test "a missing column is put down to the separator just when a heading has another one" {
   names = ["size", "cuff", "upper_arm", "length", "notes"]
   gaps = List.filled_by(4, _ => each(",", ";", "\t"))
