@@ -736,6 +736,127 @@ test "an odd band keeps the increases on the right side, in the words and the ta
   })
 }
 
+test "a chart in inches can have a size that narrows, one that's straight and one with no rows"
+    with scenarios {
+  narrows = "No instructions: the upper arm (48 sts) is narrower than the cuff (50 sts).\n"
+  no_rows = "No instructions: the sleeve is too short to have any rows.\n"
+  with_chart("S,11,10.875,17\nM,11.125,11,17\nStub,11,11,0.1\n", () => {
+    result = run_command("--stitches 18 --rows 24 --over 4 chart.csv")
+    expect result.exit_code == 1
+    expect result.stderr == "sleeves: size S: {narrows}sleeves: size Stub: {no_rows}"
+    expect result.stdout == instructions.key + """
+
+      Size S
+      {narrows}
+      Size M
+      Cast on 50 sts and work the cuff, ending with a WS row.
+      Rows 1-102: 102 rows straight. (50 sts)
+      You have 50 sts at the underarm, 102 rows above the cuff.
+
+      Size Stub
+      {no_rows}
+      """
+  })
+}
+
+test "above an odd band, the table marks where old and new differ" with scenarios {
+  message = "No instructions: too few rows: adding 14 stitches in pairs on right-side rows takes "
+    + "14 rows, and this size has 13 after its straight rows.\n"
+  with_chart("Doll,5,13,16\nTight,5,19,16\n", () => {
+    result = run_command("--stitches 10 --rows 10 --over 10 --straight 3 --compare chart.csv")
+    expect result.exit_code == 1 and result.stderr == "sleeves: size Tight: {message}"
+    expect result.stdout == instructions.key + """
+
+      Size Doll
+      Cast on 5 sts and work the cuff, ending with a WS row.
+      Rows 1-4: 4 rows straight. (5 sts)
+      Rows 5-16: [Inc row, 1 row straight, Inc row, 3 rows straight] 2 times. (13 sts)
+      You have 13 sts at the underarm, 16 rows above the cuff.
+
+        Row  Side  Old  New
+      Start          5    5
+          1  RS      5    5
+          2  WS      5    5
+          3  RS      5    5
+          4  WS      5    5
+          5  RS      7    7
+          6  WS      7    7
+          7  RS      9    9
+          8  WS      9    9
+          9  RS     11    9  *
+         10  WS     11    9  *
+         11  RS     11   11
+         12  WS     11   11
+         13  RS     13   13
+         14  WS     13   13
+         15  RS     13   13
+         16  WS     13   13
+      Old and new differ on 2 of 16 rows, marked *.
+
+      Size Tight
+      {message}
+      """
+  })
+}
+
+test "a size whose counts all tie is rounded up" with scenarios {
+  with_chart("Ties,22.25,34,37.5\n", () => {
+    expect run_command("{worsted} chart.csv") == CommandResult {
+      stdout: instructions.key + """
+
+        Size Ties
+        Cast on 45 sts and work the cuff, ending with a WS row.
+        Rows 1-16: [Inc row, 7 rows straight] 2 times. (49 sts)
+        Rows 17-52: [Inc row, 9 rows straight, Inc row, 7 rows straight] 2 times. (57 sts)
+        Rows 53-106: [Inc row, 7 rows straight, Inc row, 9 rows straight] 3 times. (69 sts)
+        You have 69 sts at the underarm, 106 rows above the cuff.
+
+        """,
+    }
+  })
+}
+
+test "a spreadsheet's untidy chart is read, and 6m and 6M are two sizes" with scenarios {
+  chart = ",,,,\r\nLength, Upper Arm,Notes,CUFF,Size\r\n,,all in cm,,\r\n"
+    + "43.000000, 34 ,snug,+22, 6m\r\n\r\n43,34,,22,6M\r\n"
+  words = """
+    Cast on 48 sts and work the cuff, ending with a WS row.
+    Rows 1-130: [Inc row, 9 rows straight] 13 times. (74 sts)
+    You have 74 sts at the underarm, 130 rows above the cuff.
+
+    """
+  scenarios.run(main, autostart: false, files: [("chart.csv", chart)], () => {
+    expect run_command("--stitches 22 --rows 30 --over 10 chart.csv")
+      == CommandResult { stdout: "{instructions.key}\nSize 6m\n{words}\nSize 6M\n{words}" }
+  })
+}
+
+test "a name with its accents and its space stored differently is a repeat" with scenarios {
+  pasted = "Be\u{301}be\u{301}\u{a0}2"
+  expect_refusal(
+    "size,cuff,upper_arm,length\nB\u{e9}b\u{e9} 2,20,30,43\n{pasted},22,34,43\n",
+    "size: {pasted} is listed twice, on line 3",
+  )
+}
+
+test "a short row's line number counts both lines of a note above it" with scenarios {
+  expect_refusal(
+    "size,cuff,upper_arm,length,notes\nS,20,30,43,\"held\ndouble\"\nM,22,34,43\n",
+    "a row has a different number of cells than the header, on line 4",
+  )
+}
+
+test "a badly written measurement is reported before its sign or a repeated name" with scenarios {
+  expect_refusal(
+    "size,cuff,upper_arm,length\nS,20,30,43\nS,22,34,-43.00001\n",
+    "length: must be a number with at most 4 decimal places, on line 3",
+  )
+}
+
+test "a chart with only a note has no sizes" with scenarios {
+  expect_refusal("size,cuff,upper_arm,length,notes\n,,,,sizes to come\n", "the chart has no sizes")
+}
+
 const readme: Str = embed "../README.md"
 const pullover: Str = embed "../examples/pullover.csv"
 
