@@ -17,6 +17,9 @@ pub data SleeveSize { name: Name, measurements: Measurements }
 
 pub data BadChart { message: Text }
 
+// What's wrong with the row that's being read. The hint goes after its line number.
+data BadRow { problem: Text, hint: Text = "" }
+
 // Where our four columns are, among the `count` that the chart has.
 data Columns { count: Int, size: Int, cuff: Int, upper_arm: Int, length: Int }
 
@@ -28,54 +31,64 @@ pub fn read(text: Str, is_for_publishing: Bool = false) -> List<SleeveSize> {
     every size in result { is_one_item(size.name) }
   }
 
-  read_sizes(text, is_for_publishing) catch csv.ParseError(problem) {
-    fail BadChart { message: "{problem}" }
+  var reader = csv.reader(text, ',')
+  sizes = read_sizes(edit reader, is_for_publishing) catch e {
+    message = match e {
+      BadRow(row) => "{row.problem}, on line {reader.line}{row.hint}"
+      csv.ParseError(error) => "{error}"
+    }
+
+    fail BadChart { message }
   }
+
+  if sizes.is_empty() { fail BadChart { message: "the chart has no sizes" } }
+  sizes
 }
 
 // This finds its own columns, since csv.named_reader refuses rows and columns that we ignore.
-fn read_sizes(text: Str, is_for_publishing: Bool) -> List<SleeveSize> {
-  var reader = csv.reader(text, ',')
-  if not next_filled_row(edit reader) { fail no_sizes() }
-  columns = find_columns(reader)
+fn read_sizes(edit reader: csv.Reader, is_for_publishing: Bool) -> List<SleeveSize> {
+  if not next_filled_row(edit reader) { return [] }
+  columns = find_columns(reader.row)
 
   var sizes = List<SleeveSize>(), names = Set<Text>()
   while next_filled_row(edit reader) {
-    if reader.row.size != columns.count {
-      fail csv.ParseError { line: reader.line, kind: :wrong_cell_count }
+    row = reader.row
+    if row.size != columns.count {
+      fail BadRow { problem: "a row has a different number of cells than the header" }
     }
 
     ours = [columns.size, columns.cuff, columns.upper_arm, columns.length]
-    if ours.all(column => reader.row[column].is_blank()) { continue }
+    if ours.all(column => row[column].is_blank()) { continue }
 
-    name = read_name(reader, columns.size)
+    name = read_name(cell_at(row, columns.size))
     if is_for_publishing and name.text.chars.any(separates_figures) {
-      fail mistake(reader, "size", "a published name can't have a comma or a round bracket")
+      fail bad_cell("size", "a published name can't have a comma or a round bracket")
     }
 
     measurements = Measurements {
-      cuff: read_measure(reader, columns.cuff, "cuff"),
-      upper_arm: read_measure(reader, columns.upper_arm, "upper_arm"),
-      length: read_measure(reader, columns.length, "length"),
+      cuff: read_measure(cell_at(row, columns.cuff), "cuff"),
+      upper_arm: read_measure(cell_at(row, columns.upper_arm), "upper_arm"),
+      length: read_measure(cell_at(row, columns.length), "length"),
     }
 
-    if not names.add(as_seen(name.text)) {
-      fail mistake(reader, "size", "{name.text} is listed twice")
-    }
-
+    if not names.add(as_seen(name.text)) { fail bad_cell("size", "{name.text} is listed twice") }
     sizes.push(SleeveSize { name, measurements })
   }
 
-  if sizes.is_empty() { fail no_sizes() }
   sizes
 }
+
+fn cell_at(row: [Text], column: Int) -> Str { row[column].trim_chars(padding) }
+
+fn bad_cell(heading: Str, problem: Str) -> BadRow { BadRow { problem: "{heading}: {problem}" } }
 
 // A spreadsheet saves an empty row as a line of commas.
 fn next_filled_row(edit reader: csv.Reader) -> Bool {
   while reader.next() {
     if reader.row.any(cell => could_hide_a_row(cell)) {
-      problem = "a cell has both a line break and a comma, as when a stray quote joins two rows"
-      fail BadChart { message: "{problem}, on line {reader.line}" }
+      fail BadRow {
+        problem: "a cell has both a line break and a comma, as when a stray quote joins two rows",
+      }
     }
 
     if reader.row.any(cell => not cell.is_blank()) { return true }
@@ -87,41 +100,39 @@ fn next_filled_row(edit reader: csv.Reader) -> Bool {
 // To CSV, all that's between two ditto marks is one quoted cell, in whichever column they are.
 fn could_hide_a_row(cell: Str) -> Bool { cell.has(',') and (cell.has('\n') or cell.has('\r')) }
 
-fn find_columns(reader: csv.Reader) -> Columns {
+fn find_columns(headings: [Text]) -> Columns {
   Columns {
-    count: reader.row.size,
-    size: find_column(reader, "size"),
-    cuff: find_column(reader, "cuff"),
-    upper_arm: find_column(reader, "upper_arm"),
-    length: find_column(reader, "length"),
+    count: headings.size,
+    size: find_column(headings, "size"),
+    cuff: find_column(headings, "cuff"),
+    upper_arm: find_column(headings, "upper_arm"),
+    length: find_column(headings, "length"),
   }
 }
 
-fn find_column(reader: csv.Reader, name: Str) -> Int {
-  headings = reader.row.map(heading => heading.trim().lower_ascii().replace(" ", "_"))
-  if headings.count(heading => heading == name) > 1 {
-    fail mistake(reader, name, "two columns have this name")
+fn find_column(headings: [Text], wanted: Str) -> Int {
+  tidied = headings.map(heading => heading.trim().lower_ascii().replace(" ", "_"))
+  if tidied.count(heading => heading == wanted) > 1 {
+    fail bad_cell(wanted, "two columns have this name")
   }
 
-  if headings.find(name) is some(column) { return column }
+  if tidied.find(wanted) is some(column) { return column }
 
-  var missing = mistake(reader, name, "there's no column with this name")
-  if reader.row.any(heading => heading.has(';') or heading.has('\t')) {
-    missing.message.add(" (cells must be separated by commas)")
+  has_other_separator = headings.any(heading => heading.has(';') or heading.has('\t'))
+  fail BadRow {
+    problem: "{wanted}: there's no column with this name",
+    hint: if has_other_separator { " (cells must be separated by commas)" } else { "" },
   }
-
-  fail missing
 }
 
-fn read_name(reader: csv.Reader, column: Int) -> Name {
-  name = reader.row[column].trim_chars(padding)
+fn read_name(name: Str) -> Name {
   if name.chars.all(c => looks_like_space(c) or unicode.is_default_ignorable(c)) {
-    fail mistake(reader, "size", "is blank")
+    fail bad_cell("size", "is blank")
   }
 
   if name.char_list().first_where(c => c.is_unsafe_to_print()) is some(unprintable) {
     code = Int(unprintable).hex(4).upper_ascii()
-    fail mistake(reader, "size", "has a character that can't be printed (U+{code})")
+    fail bad_cell("size", "has a character that can't be printed (U+{code})")
   }
 
   Name { text: name }
@@ -162,16 +173,15 @@ fn as_seen(name: Str) -> Text {
   unicode.words(unicode.nfc(visible)).join(" ")
 }
 
-fn read_measure(reader: csv.Reader, column: Int, heading: Str) -> Measure {
+fn read_measure(cell: Str, heading: Str) -> Measure {
   wanted = "must be a number with at most {Number.places} decimal places"
-  cell = reader.row[column].trim_chars(padding)
-  if cell.is_empty() { fail mistake(reader, heading, "is empty, but {wanted}") }
-  if not is_properly_written(cell) { fail mistake(reader, heading, wanted) }
+  if cell.is_empty() { fail bad_cell(heading, "is empty, but {wanted}") }
+  if not is_properly_written(cell) { fail bad_cell(heading, wanted) }
 
   too_small = "must be above 0"
-  if cell.starts_with("-") { fail mistake(reader, heading, too_small) }
-  number = Number.read(cell) else fail mistake(reader, heading, "is too large")
-  Measure.of(number) else fail mistake(reader, heading, too_small)
+  if cell.starts_with("-") { fail bad_cell(heading, too_small) }
+  number = Number.read(cell) else fail bad_cell(heading, "is too large")
+  Measure.of(number) else fail bad_cell(heading, too_small)
 }
 
 // Number.read doesn't say why it refuses a cell, and would take a slip of the finger, such as 4e3,
@@ -185,9 +195,3 @@ fn is_properly_written(cell: Str) -> Bool {
     and digits.bytes.all(byte => byte.is_digit())
     and (fraction.bytes.find_last_where(digit => digit != '0') else 0) < Number.places
 }
-
-fn mistake(reader: csv.Reader, heading: Str, problem: Str) -> BadChart {
-  BadChart { message: "{heading}: {problem}, on line {reader.line}" }
-}
-
-fn no_sizes() -> BadChart { BadChart { message: "the chart has no sizes" } }
