@@ -7,6 +7,7 @@ import system
 import ./finished { Unit }
 import ./instructions
 import ./measurements { Gauge, Measure }
+import ./names
 import ./pattern { Section }
 import ./published
 import ./size_chart
@@ -57,7 +58,7 @@ fn main() -> u8 {
 
   // Every published name takes just one place in the list of sizes.
   claim before published.write(_, _, sections) {
-    every section in sections { size_chart.is_one_item(section.name) }
+    every section in sections { names.is_one_item(section.name) }
   }
 
   // Exactly that pattern is printed, and the exit code says whether anything was withheld.

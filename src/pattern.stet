@@ -4,7 +4,8 @@ import ./calculator { Counts, OldCalculator }
 import ./comparison
 import ./instructions
 import ./measurements { Gauge }
-import ./size_chart { Name, SleeveSize }
+import ./names { Name }
+import ./size_chart { SleeveSize }
 import ./sizing
 import ./sleeve {
   Sleeve, Straight, has_band, has_counts, has_too_few_rows, is_knittable, is_too_long,

@@ -1,17 +1,7 @@
 // Reads the designer's size chart: a CSV file with the columns size, cuff, upper_arm and length.
 import csv
-import unicode
 import ./measurements { Measure, Measurements, Number }
-
-// What a size is printed under. Only this module can make one.
-pub type Name { pub readonly text: Text }
-  // It's never blank, nor just spaces, blank braille cells and invisible characters such as a soft
-  // hyphen.
-  claim @text.chars.any(
-    c => not (c.is_space() or c == '\u{2800}' or unicode.is_default_ignorable(c))
-  )
-  // It has no control character, which could add a line to the pattern or clear the screen.
-  claim not @text.chars.any(c => c.is_unsafe_to_print())
+import ./names { Name }
 
 pub data SleeveSize { name: Name, measurements: Measurements }
 
@@ -28,7 +18,7 @@ const padding = ascii_set(" \t")
 // Returns the sizes in the chart's order.
 pub fn read(text: Str, is_for_publishing: Bool = false) -> List<SleeveSize> {
   claim if succeeds and is_for_publishing {
-    every size in result { is_one_item(size.name) }
+    every size in result { names.is_one_item(size.name) }
   }
 
   var reader = csv.reader(text, ',')
@@ -50,7 +40,7 @@ fn read_sizes(edit reader: csv.Reader, is_for_publishing: Bool) -> List<SleeveSi
   if not next_filled_row(edit reader) { return [] }
   columns = find_columns(reader.row)
 
-  var sizes = List<SleeveSize>(), names = Set<Text>()
+  var sizes = List<SleeveSize>(), listed = names.Listed()
   while next_filled_row(edit reader) {
     row = reader.row
     if row.size != columns.count {
@@ -60,22 +50,31 @@ fn read_sizes(edit reader: csv.Reader, is_for_publishing: Bool) -> List<SleeveSi
     ours = [columns.size, columns.cuff, columns.upper_arm, columns.length]
     if ours.all(column => row[column].is_blank()) { continue }
 
-    name = read_name(cell_at(row, columns.size))
-    if is_for_publishing and name.text.chars.any(separates_figures) {
-      fail bad_cell("size", "a published name can't have a comma or a round bracket")
-    }
-
-    measurements = Measurements {
-      cuff: read_measure(cell_at(row, columns.cuff), "cuff"),
-      upper_arm: read_measure(cell_at(row, columns.upper_arm), "upper_arm"),
-      length: read_measure(cell_at(row, columns.length), "length"),
-    }
-
-    if not names.add(as_seen(name.text)) { fail bad_cell("size", "{name.text} is listed twice") }
-    sizes.push(SleeveSize { name, measurements })
+    sizes.push(read_size(row, columns, edit listed, is_for_publishing))
   }
 
   sizes
+}
+
+// A mistake in a measurement is reported after one in the name itself, but before a repeat.
+fn read_size(
+  row: [Text],
+  columns: Columns,
+  edit listed: names.Listed,
+  is_for_publishing: Bool,
+) -> SleeveSize {
+  name = names.read(cell_at(row, columns.size), is_for_publishing) catch e {
+    fail bad_cell("size", e.problem)
+  }
+
+  measurements = Measurements {
+    cuff: read_measure(cell_at(row, columns.cuff), "cuff"),
+    upper_arm: read_measure(cell_at(row, columns.upper_arm), "upper_arm"),
+    length: read_measure(cell_at(row, columns.length), "length"),
+  }
+
+  listed.add(name) catch e { fail bad_cell("size", e.problem) }
+  SleeveSize { name, measurements }
 }
 
 fn cell_at(row: [Text], column: Int) -> Str { row[column].trim_chars(padding) }
@@ -123,54 +122,6 @@ fn find_column(headings: [Text], wanted: Str) -> Int {
     problem: "{wanted}: there's no column with this name",
     hint: if has_other_separator { " (cells must be separated by commas)" } else { "" },
   }
-}
-
-fn read_name(name: Str) -> Name {
-  if name.chars.all(c => looks_like_space(c) or unicode.is_default_ignorable(c)) {
-    fail bad_cell("size", "is blank")
-  }
-
-  if name.char_list().first_where(c => c.is_unsafe_to_print()) is some(unprintable) {
-    code = Int(unprintable).hex(4).upper_ascii()
-    fail bad_cell("size", "has a character that can't be printed (U+{code})")
-  }
-
-  Name { text: name }
-}
-
-// Unicode doesn't call the blank braille cell a space, but it prints as one.
-fn looks_like_space(c: Char) -> Bool { c.is_space() or c == '\u{2800}' }
-
-// A knitter finds her place in "S (M, L)" by these, and reads their other forms the same way.
-fn separates_figures(c: Char) -> Bool {
-  c is ',' | '\u{60c}' | '\u{3001}' | '\u{fe50}' | '\u{fe51}' | '\u{ff0c}' | '\u{ff64}'
-    or c is '(' | ')' | '\u{fe59}' | '\u{fe5a}' | '\u{ff08}' | '\u{ff09}'
-}
-
-// Says that the name has no comma or round bracket, so it takes one place in a list of sizes.
-pub spec fn is_one_item(name: Name) -> Bool {
-  not name.text.chars.any(c => is_comma(Int(c)) or is_round_bracket(Int(c)))
-}
-
-// The plain, Arabic, ideographic, small, small ideographic, full-width and half-width commas.
-spec fn is_comma(code: Int) -> Bool {
-  code is 0x2c | 0x60c | 0x3001 | 0xfe50 | 0xfe51 | 0xff0c | 0xff64
-}
-
-// The plain, small and full-width pairs.
-spec fn is_round_bracket(code: Int) -> Bool {
-  code is 0x28 | 0x29 | 0xfe59 | 0xfe5a | 0xff08 | 0xff09
-}
-
-// Returns the same text for names that a reader couldn't tell apart on the page.
-fn as_seen(name: Str) -> Text {
-  var visible = ""
-  for c in name.chars {
-    if unicode.is_default_ignorable(c) { continue }
-    visible.push_char(if looks_like_space(c) { ' ' } else { c })
-  }
-
-  unicode.words(unicode.nfc(visible)).join(" ")
 }
 
 fn read_measure(cell: Str, heading: Str) -> Measure {

@@ -1,20 +1,19 @@
-const heading = "size,cuff,upper_arm,length\n"
+pub const heading = "size,cuff,upper_arm,length\n"
 
-fn refusal(text: Str) -> Text {
+pub fn refusal(text: Str) -> Text {
   _ = read(text) catch e { return e.message }
   "accepted"
 }
 
+// Only the names module can make a Name, so this gives each as its text.
+fn sizes_in(text: Str) -> List<(Text, Measurements)> {
+  read(text).map(size => (size.name.text, size.measurements))
+}
+
 test "sizes are read in order" {
-  expect read(heading + "S,20,30.5,44\n2XL,8.0625,17,18\n") == [
-    SleeveSize {
-      name: Name { text: "S" },
-      measurements: Measurements { cuff: 20, upper_arm: 30.5, length: 44 },
-    },
-    SleeveSize {
-      name: Name { text: "2XL" },
-      measurements: Measurements { cuff: 8.0625, upper_arm: 17, length: 18 },
-    },
+  expect sizes_in(heading + "S,20,30.5,44\n2XL,8.0625,17,18\n") == [
+    ("S", Measurements { cuff: 20, upper_arm: 30.5, length: 44 }),
+    ("2XL", Measurements { cuff: 8.0625, upper_arm: 17, length: 18 }),
   ]
 }
 
@@ -74,12 +73,8 @@ fn lay_out(layouts: [Layout], empty_rows: [EmptyRow], size: [Str]) -> Text {
 }
 
 test "a chart's layout never changes its sizes" (layouts: List<Layout>, rows: List<EmptyRow>) {
-  expect read(lay_out(layouts, rows, ["S", "20", "30.5", "44"])) == [
-    SleeveSize {
-      name: Name { text: "S" },
-      measurements: Measurements { cuff: 20, upper_arm: 30.5, length: 44 },
-    },
-  ]
+  expect sizes_in(lay_out(layouts, rows, ["S", "20", "30.5", "44"]))
+    == [("S", Measurements { cuff: 20, upper_arm: 30.5, length: 44 })]
 }
 
 test "nor hides a half-written size" (layouts: List<Layout>, rows: List<EmptyRow>) {
@@ -126,12 +121,12 @@ test "a chart that's accepted has every size that was typed, with its own measur
     chart.add(cells.join(",") + if remarks[at].is_slip { ending } else { "\n" })
   }
 
-  sizes = read(chart) catch _ {
+  sizes = sizes_in(chart) catch _ {
     expect remarks.any(remark => remark.is_slip)
     return
   }
 
-  expect sizes.map(size => (size.name.text, size.measurements)) == [
+  expect sizes == [
     ("S", Measurements { cuff: 20, upper_arm: 30, length: 43 }),
     ("M", Measurements { cuff: 22, upper_arm: 34, length: 44 }),
     ("L", Measurements { cuff: 23, upper_arm: 38, length: 45 }),
@@ -267,128 +262,6 @@ test "a measurement that isn't properly written is told so, whatever its size" {
   )
   expect refusal("{heading}S,20,30,{each("", "+", "-")}{flawed}")
     == "length: must be a number with at most 4 decimal places, on line 2"
-}
-
-test "a name that only looks the same as another is a repeat too" {
-  expect refusal(heading + "S,20,30,44\nS\u{a0},22,34,44")
-    == "size: S\u{a0} is listed twice, on line 3"
-  expect refusal(heading + "B\u{e9}b\u{e9},20,30,44\nBe\u{301}be\u{301},22,34,44")
-    == "size: Be\u{301}be\u{301} is listed twice, on line 3"
-}
-
-// What a reader sees, and two ways that a file can spell it.
-table Glyph  | usual: Str | pasted: Str {
-  letter_e   | "e"        | "e\u{200b}"
-  accented_e | "\u{e9}"   | "e\u{301}"
-  capital_e  | "E"        | "\u{ad}E"
-  two        | "2"        | "2\u{2060}"
-  squared    | "\u{b2}"   | "\u{feff}\u{b2}"
-  gap_and_x  | " x"       | "\u{a0}x"
-  gap_and_y  | " y"       | " \u{202f}y"
-  gap_and_z  | " z"       | "\u{2800}z"
-  just_z     | "z"        | "z\u{ad}"
-}
-
-type Glyphs = List<Glyph> where it.size <= 3
-
-type Unseen = Text
-  where it == ""
-    or it == " "
-    or it == "\u{a0}"
-    or it == "\u{3000}"
-    or it == "\u{ad}"
-    or it == "\u{2800}"
-
-test "two names are a repeat just when they look the same" (
-  first: Glyphs,
-  other: Glyphs,
-  before: Unseen,
-  after: Unseen,
-) {
-  second = each(first, other)
-  typed = "S" + first.map(glyph => glyph.usual).join("")
-  pasted = "{before}S{second.map(glyph => glyph.pasted).join("")}{after}"
-  chart = "{heading}{typed},20,30,44\n{pasted},22,34,44"
-  if first == second {
-    expect refusal(chart) == "size: {pasted.trim()} is listed twice, on line 3"
-  } else {
-    expect read(chart).map(size => size.name.text) == [typed, pasted.trim()]
-  }
-}
-
-test "a name that can't be seen is blank" (before: Unseen, after: Unseen) {
-  expect refusal("{heading}{before}{after},20,30,44") == "size: is blank, on line 2"
-}
-
-test "a name with a control character anywhere in it is refused" {
-  // These are ASCII's and Latin-1's controls, the line and paragraph separators and two that
-  // reverse the text.
-  code = each(each(0..32), each(127..160), 0x2028, 0x2029, 0x202e, 0x2067)
-  control = Char.of(u32(code)) else panic("expected a character")
-  name = each("{control}SM", "S{control}M", "SM{control}")
-  chart = "{heading}\"{name}\",20,30,44"
-  if control == '\t' and name != "S\tM" {
-    // A tab around a name is only padding.
-    expect read(chart) == read(heading + "SM,20,30,44")
-  } else {
-    expect refusal(chart)
-      == "size: has a character that can't be printed (U+{code.hex(4).upper_ascii()}), on line 2"
-  }
-}
-
-// Whether a character leaves a mark, and how it's named if it can't be printed.
-table Pasted    | text: Str  | is_blank: Bool | unprintable: Str? {
-  letter        | "M"        | false          | none
-  braille_dot   | "\u{2801}" | false          | none
-  space         | " "        | true           | none
-  braille_blank | "\u{2800}" | true           | none
-  soft_hyphen   | "\u{ad}"   | true           | none
-  tab           | "\t"       | true           | "U+0009"
-  line_feed     | "\n"       | true           | "U+000A"
-  left_to_right | "\u{200e}" | true           | "U+200E"
-  escape        | "\u{1b}"   | false          | "U+001B"
-  delete        | "\u{7f}"   | false          | "U+007F"
-}
-
-test "a name is refused just when it's blank or can't be printed, and is told which" {
-  var parts = List.filled_by(each(0..4), _ => each(Pasted.all))
-  name = parts.map(part => part.text).join("")
-  chart = "{heading}\"{name}\",20,30,44"
-
-  // Spaces and tabs around a name are only padding.
-  while parts.first() is some(:space | :tab) { parts.remove(0) }
-  while parts.last() is some(:space | :tab) { parts.pop() }
-
-  if parts.all(part => part.is_blank) {
-    expect refusal(chart) == "size: is blank, on line 2"
-  } else if parts.filter_map(part => part.unprintable).first() is some(code) {
-    expect refusal(chart) == "size: has a character that can't be printed ({code}), on line 2"
-  } else {
-    expect read(chart)[0].name.text == parts.map(part => part.text).join("")
-  }
-}
-
-test "a name with a comma or a round bracket is a mistake only when publishing" {
-  mark = each(
-    each(",", "\u{60c}", "\u{3001}", "\u{fe50}", "\u{fe51}", "\u{ff0c}", "\u{ff64}"),
-    each("(", ")", "\u{fe59}", "\u{fe5a}", "\u{ff08}", "\u{ff09}"),
-  )
-  name = each("{mark}M", "M{mark} tall", "M{mark}")
-  chart = "{heading}S,20,30,44\n\n\"{name}\",22,34,44"
-  expect read(chart)[1].name.text == name
-  expect read(chart, is_for_publishing: true) fails BadChart {
-    message: "size: a published name can't have a comma or a round bracket, on line 4",
-  }
-}
-
-test "other names and other columns are published as they are" {
-  chart = "size,cuff,upper_arm,length,notes (any)\nM/L [2-4 y.],20,30,44,\"snug, (new)\""
-  expect read(chart, is_for_publishing: true) == read(chart)
-}
-
-test "marks that are only like a comma or a round bracket are published" {
-  mark = each("\u{60d}", "\u{201a}", "\u{3002}", "\u{fe10}", "\u{fe52}", "\u{fe5b}", "\u{ff65}")
-  expect read("{heading}S{mark}M,20,30,44", is_for_publishing: true)[0].name.text == "S{mark}M"
 }
 
 test "damage to a chart never causes a panic" (position: u8, replacement: Char) {
