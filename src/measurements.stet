@@ -9,3 +9,31 @@ pub data Gauge { stitches: Measure, rows: Measure, over: Measure }
 
 // The finished circumferences, and the length from the top of the cuff to the underarm.
 pub data Measurements { cuff: Measure, upper_arm: Measure, length: Measure }
+
+pub data BadMeasure { problem: Text }
+
+pub fn read_measure(cell: Str) -> Measure {
+  wanted = "must be a number with at most {Number.places} decimal places"
+  if cell.is_empty() { fail BadMeasure { problem: "is empty, but {wanted}" } }
+  if not is_properly_written(cell) { fail BadMeasure { problem: wanted } }
+
+  too_small = "must be above 0"
+  if cell.starts_with("-") { fail BadMeasure { problem: too_small } }
+  number = Number.read(cell) else fail BadMeasure { problem: "is too large" }
+  Measure.of(number) else fail BadMeasure { problem: too_small }
+}
+
+// Number.read doesn't say why it refuses a cell, and would take a slip of the finger, such as 4e3,
+// for 4,000.
+fn is_properly_written(cell: Str) -> Bool {
+  unsigned = cell.strip_prefix("-") else cell.trim_prefix("+")
+  (whole, after_point) = unsigned.cut('.')
+  fraction = after_point else ""
+  digits = "{whole}{fraction}"
+  not digits.is_empty()
+    and digits.bytes.all(byte => byte.is_digit())
+    and decimal_places(fraction) <= Number.places
+}
+
+// Zeros at the end don't count.
+fn decimal_places(fraction: Str) -> Int { fraction.trim_end_chars("0").size }

@@ -1,6 +1,8 @@
 // Reads the designer's size chart: a CSV file with the columns size, cuff, upper_arm and length.
+//
+// This finds the rows and columns. What a cell may hold is up to names.stet and measurements.stet.
 import csv
-import ./measurements { Measure, Measurements, Number }
+import ./measurements { Measure, Measurements, read_measure }
 import ./names { Name }
 
 pub data SleeveSize { name: Name, measurements: Measurements }
@@ -68,13 +70,17 @@ fn read_size(
   }
 
   measurements = Measurements {
-    cuff: read_measure(cell_at(row, columns.cuff), "cuff"),
-    upper_arm: read_measure(cell_at(row, columns.upper_arm), "upper_arm"),
-    length: read_measure(cell_at(row, columns.length), "length"),
+    cuff: measure_at(row, columns.cuff, "cuff"),
+    upper_arm: measure_at(row, columns.upper_arm, "upper_arm"),
+    length: measure_at(row, columns.length, "length"),
   }
 
   listed.add(name) catch e { fail bad_cell("size", e.problem) }
   SleeveSize { name, measurements }
+}
+
+fn measure_at(row: [Text], column: Int, heading: Str) -> Measure {
+  read_measure(cell_at(row, column)) catch e { fail bad_cell(heading, e.problem) }
 }
 
 fn cell_at(row: [Text], column: Int) -> Str { row[column].trim_chars(padding) }
@@ -122,27 +128,4 @@ fn find_column(headings: [Text], wanted: Str) -> Int {
     problem: "{wanted}: there's no column with this name",
     hint: if has_other_separator { " (cells must be separated by commas)" } else { "" },
   }
-}
-
-fn read_measure(cell: Str, heading: Str) -> Measure {
-  wanted = "must be a number with at most {Number.places} decimal places"
-  if cell.is_empty() { fail bad_cell(heading, "is empty, but {wanted}") }
-  if not is_properly_written(cell) { fail bad_cell(heading, wanted) }
-
-  too_small = "must be above 0"
-  if cell.starts_with("-") { fail bad_cell(heading, too_small) }
-  number = Number.read(cell) else fail bad_cell(heading, "is too large")
-  Measure.of(number) else fail bad_cell(heading, too_small)
-}
-
-// Number.read doesn't say why it refuses a cell, and would take a slip of the finger, such as 4e3,
-// for 4,000. Zeros at the end don't count as decimal places.
-fn is_properly_written(cell: Str) -> Bool {
-  unsigned = cell.strip_prefix("-") else cell.trim_prefix("+")
-  (whole, after_point) = unsigned.cut('.')
-  fraction = after_point else ""
-  digits = "{whole}{fraction}"
-  not digits.is_empty()
-    and digits.bytes.all(byte => byte.is_digit())
-    and (fraction.bytes.find_last_where(digit => digit != '0') else 0) < Number.places
 }
