@@ -7,45 +7,86 @@ import ../main { run_sleeves }
 const readme: Str = embed "../../README.md"
 const pullover: Str = embed "../../examples/pullover.csv"
 
-// Returns the README's indented blocks, without that indent.
-fn readme_examples() -> List<Text> {
-  blocks = readme.split_text("\n\n").filter(block => block.starts_with("    "))
-  blocks.map(block => block.lines().map(line => "{line[4..]}\n").join(""))
+// Each example is an indented block, which is found by its section and its first words.
+table Example     | section: Str            | first_words: Str {
+  chart           | "Running it"            | "size,"
+  command         | "Running it"            | "tmp/main "
+  size_s          | "Running it"            | "Size S"
+  table_excerpt   | "Running it"            | "  Row "
+  band_command    | "A band above the cuff" | "tmp/main "
+  banded_s        | "A band above the cuff" | "Size S"
+  publish_command | "Publishing"            | "tmp/main "
+  published_text  | "Publishing"            | "Sizes: "
 }
 
-test "the README's example does what it shows" with scenarios {
-  examples = readme_examples()
-  [chart, command, size_s, table_excerpt, band_command, banded_s] =
-    examples[..6] else panic("expected six blocks before publishing")
-  [publish_command, measurements, key, work] = examples[6..] else panic("expected four more blocks")
-  expect chart == pullover
+fn Example.shown(self) -> Text {
+  section = readme.split_text("\n## ").first_where(part => part.starts_with("{@section}\n"))
+    else panic("the README has no section {@section}")
+  examples_in(section).first_where(example => example.starts_with(@first_words))
+    else panic("{@section} has no example that begins with {@first_words}")
+}
 
-  arguments = command.trim().strip_prefix("tmp/main ") else panic("expected a command")
-  plain = run_sleeves(arguments, pullover, "examples/pullover.csv")
-  expect plain.exit_code == 0 and plain.stderr == ""
-  expect plain.stdout.starts_with("{instructions.key}\n{size_s}\n")
+fn Example.run(self, more_options: Str = "") -> CommandResult {
+  arguments = @shown().trim().trim_prefix("tmp/main ")
+  run_sleeves("{more_options} {arguments}", pullover, saved_as: "examples/pullover.csv")
+}
+
+// Returns the indented blocks, without that indent. An empty line doesn't end a block.
+fn examples_in(text: Str) -> List<Text> {
+  var examples = List<Text>(), is_in_example = false
+  for paragraph in text.split_text("\n\n") {
+    is_indented = paragraph.starts_with("    ")
+    if is_indented {
+      lines = paragraph.lines().map(line => "{line[4..]}\n").join("")
+      if is_in_example {
+        examples[examples.size - 1].add("\n{lines}")
+      } else {
+        examples.push(lines)
+      }
+    }
+
+    is_in_example = is_indented
+  }
+
+  examples
+}
+
+test "the README has no example that these tests leave out" {
+  expect examples_in(readme).sorted() == Example.all.map(example => example.shown()).sorted()
+}
+
+test "the README's chart is examples/pullover.csv" { expect Example.chart.shown() == pullover }
+
+test "the README's first command prints what it shows, and every size can be knitted"
+    with scenarios {
+  result = Example.command.run()
+  expect result.exit_code == 0 and result.stderr == ""
+  expect result.stdout.starts_with("{instructions.key}\n{Example.size_s.shown()}\n")
 
   // A knitter who has only this printout can make every size.
-  parts = plain.stdout.split_text("\n\nSize ").list()
+  parts = result.stdout.split_text("\n\nSize ").list()
   knitted = parts[1..].map(part => knit(parts[0], part.cut('\n').1 else ""))
   expect knitted.map(counts => (counts[0], counts[counts.size - 1], counts.size - 1))
     == [(44, 66, 130), (48, 74, 130), (51, 83, 132)]
+}
 
-  compared = run_sleeves("--compare {arguments}", pullover, "examples/pullover.csv")
-  expect compared.exit_code == 0 and compared.stderr == ""
-  (first_size, _) = compared.stdout.cut_text("\nSize M\n")
-  (table_start, some(later_row)) = table_excerpt.cut_text("...\n") else panic("expected a gap")
-  expect first_size.starts_with("{instructions.key}\n{size_s}\n{table_start}")
+test "--compare prints the rows of the README's table" with scenarios {
+  result = Example.command.run("--compare")
+  expect result.exit_code == 0 and result.stderr == ""
+
+  (first_size, _) = result.stdout.cut_text("\nSize M\n")
+  excerpt = Example.table_excerpt.shown()
+  (table_start, some(later_row)) = excerpt.cut_text("...\n") else panic("expected a gap")
+  expect first_size.starts_with("{instructions.key}\n{Example.size_s.shown()}\n{table_start}")
   expect first_size.contains("\n{later_row}")
+}
 
-  banded =
-    run_sleeves(band_command.trim().trim_prefix("tmp/main "), pullover, "examples/pullover.csv")
-  expect banded.exit_code == 0 and banded.stderr == ""
-  expect banded.stdout.starts_with("{instructions.key}\n{banded_s}\n")
+test "the README's command with a band prints what it shows" with scenarios {
+  result = Example.band_command.run()
+  expect result.exit_code == 0 and result.stderr == ""
+  expect result.stdout.starts_with("{instructions.key}\n{Example.banded_s.shown()}\n")
+}
 
-  expect run_sleeves(
-    publish_command.trim().trim_prefix("tmp/main "),
-    pullover,
-    "examples/pullover.csv",
-  ) == CommandResult { stdout: "{measurements}\n{key}\n{work}" }
+test "the README's command for publishing prints what it shows" with scenarios {
+  expect Example.publish_command.run() == CommandResult { stdout: Example.published_text.shown() }
 }
