@@ -1,7 +1,6 @@
 // These tests call the real Python module.
 import ./measurements { Measure, Number }
-
-const worsted = Gauge { stitches: 20, rows: 28, over: 10 }
+import ./samples { worsted }
 
 test "measurements become counts, in cm or inches" {
   in_cm = Measurements { cuff: 22, upper_arm: 34, length: 40 }

@@ -1,13 +1,9 @@
-import ./sleeve { Straight }
-
-fn sleeve(pairs: Int, rows: Int, straight: Straight = 0) -> Sleeve {
-  Sleeve(Counts { cast_on: 40, top: 40 + 2 * pairs, rows }, straight)
-}
+import ./samples { sleeve_with }
 
 test "the real Python module agrees on every sleeve of up to 200 rows" {
   for rows in 2..=200 by 2 {
     for pairs in 0..=rows / 2 {
-      Comparison { old_counts, new_counts } = compare(sleeve(pairs, rows))
+      Comparison { old_counts, new_counts } = compare(sleeve_with(pairs, rows))
       expect old_counts[0] == 40 and new_counts[0] == 40
       expect old_counts[rows] == 40 + 2 * pairs and new_counts[rows] == 40 + 2 * pairs
       if pairs == 0 or rows % (2 * pairs) == 0 { expect old_counts == new_counts }
@@ -23,11 +19,15 @@ test "the real Python module agrees on every sleeve of up to 200 rows" {
 test "and on longer ones that divide evenly" (pairs: u8, spare_rows: u8) {
   increases = Int(pairs) + 1
   longest_interval = 5_000 / increases
-  compared = compare(sleeve(increases, 2 * increases * (Int(spare_rows) % longest_interval + 1)))
+  rows = 2 * increases * (Int(spare_rows) % longest_interval + 1)
+  compared = compare(sleeve_with(increases, rows))
   expect compared.old_counts == compared.new_counts
 }
 
-fn compare_with_old(take old_counts: List<Int>, planned: Sleeve = sleeve(1, 4)) -> Comparison {
+fn compare_with_old(
+  take old_counts: List<Int>,
+  planned: Sleeve = sleeve_with(pairs: 1, rows: 4),
+) -> Comparison {
   OldCalculator.stitch_counts.answer_next(old_counts)
   compare(planned)
 }
@@ -42,14 +42,14 @@ test "an old shaping that breaks the agreement is reported" {
 
 test "with no increases, the old shaping has to be straight on every row" {
   OldCalculator.stitch_counts.answer_next([40, 42, 42, 40, 40])
-  expect compare(sleeve(0, 4)) fails :different_though_even
+  expect compare(sleeve_with(pairs: 0, rows: 4)) fails :different_though_even
 }
 
 test "when the increases don't divide evenly, only the ends have to agree" {
   OldCalculator.stitch_counts.answer_next([40, 42, 42, 42, 42, 44, 44])
-  expect compare(sleeve(2, 6)).old_counts == [40, 42, 42, 42, 42, 44, 44]
+  expect compare(sleeve_with(pairs: 2, rows: 6)).old_counts == [40, 42, 42, 42, 42, 44, 44]
   OldCalculator.stitch_counts.answer_next([40, 42, 42, 42, 42, 42, 42])
-  expect compare(sleeve(2, 6)) fails :different_ends
+  expect compare(sleeve_with(pairs: 2, rows: 6)) fails :different_ends
 }
 
 test "with a band, both stay on the cast-on, and then are as for a sleeve that much shorter" {
@@ -57,8 +57,8 @@ test "with a band, both stay on the cast-on, and then are as for a sleeve that m
   band = straight.round_up(2)
   for rows in 2..=40 by 2 {
     for pairs in 1..=rows / 2 {
-      banded = compare(sleeve(pairs, band + rows, straight))
-      shorter = compare(sleeve(pairs, rows))
+      banded = compare(sleeve_with(pairs, band + rows, straight))
+      shorter = compare(sleeve_with(pairs, rows))
       expect banded.old_counts == List.filled(band, 40) + shorter.old_counts
       expect banded.new_counts == List.filled(band, 40) + shorter.new_counts
       expect_true_table(banded, band + rows)
@@ -67,7 +67,7 @@ test "with a band, both stay on the cast-on, and then are as for a sleeve that m
 }
 
 test "a band hides no disagreement" {
-  banded = sleeve(2, 6, straight: 2)
+  banded = sleeve_with(pairs: 2, rows: 6, straight: 2)
   expect compare_with_old([], banded) fails :different_rows
   expect compare_with_old([40, 40, 40, 42, 42, 44, 44], banded) fails :different_rows
   expect compare_with_old([38, 42, 42, 44, 44], banded) fails :different_ends
@@ -76,7 +76,7 @@ test "a band hides no disagreement" {
 }
 
 test "counts that match are shown with no marks" {
-  expect compare(sleeve(1, 2)).side_by_side() == """
+  expect compare(sleeve_with(pairs: 1, rows: 2)).side_by_side() == """
       Row  Side  Old  New
     Start         40   40
         1  RS     42   42
@@ -88,7 +88,7 @@ test "counts that match are shown with no marks" {
 
 test "the table shows both counts for every row, and marks just those that differ" {
   for rows in 2..=40 by 2 {
-    for pairs in 0..=rows / 2 { expect_true_table(compare(sleeve(pairs, rows)), rows) }
+    for pairs in 0..=rows / 2 { expect_true_table(compare(sleeve_with(pairs, rows)), rows) }
   }
 }
 

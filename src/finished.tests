@@ -1,15 +1,11 @@
-import ./calculator { Counts }
 import ./measurements { Measurements, Number }
+import ./samples { dk, sleeve_with }
 import ./sizing
 
-fn sleeve(cast_on: Int, top: Int, rows: Int) -> Sleeve { Sleeve(Counts { cast_on, top, rows }) }
-
 test "a sleeve is measured by its counts, in either unit" {
-  gauge = Gauge { stitches: 22, rows: 30, over: 10 }
-  expect measure(sleeve(51, 83, 132), gauge, :cm, :cm)
-    == Lengths { cuff: 23, upper_arm: 37.5, length: 44 }
-  expect measure(sleeve(51, 83, 132), gauge, :cm, :inch)
-    == Lengths { cuff: 9.25, upper_arm: 14.75, length: 17.25 }
+  large = sleeve_with(pairs: 16, rows: 132, cast_on: 51)
+  expect measure(large, dk, :cm, :cm) == Lengths { cuff: 23, upper_arm: 37.5, length: 44 }
+  expect measure(large, dk, :cm, :inch) == Lengths { cuff: 9.25, upper_arm: 14.75, length: 17.25 }
 }
 
 test "a tie rounds up" {

@@ -1,14 +1,10 @@
-import ./calculator { Counts }
 import ./knitter { Mistake, knit }
+import ./samples { Pairs, RightSideRows, sleeve_with }
 import ./shaping
 import ./sleeve { Straight }
 
-fn sleeve(cast_on: Int, pairs: Int, rows: Int, straight: Straight = 0) -> Sleeve {
-  Sleeve(Counts { cast_on, top: cast_on + 2 * pairs, rows }, straight)
-}
-
 test "a sleeve's words" {
-  expect write(sleeve(40, 5, 16)) == """
+  expect write(sleeve_with(pairs: 5, rows: 16)) == """
     Cast on 40 sts and work the cuff, ending with a WS row.
     Rows 1-12: [Inc row, 1 row straight, Inc row, 3 rows straight] 2 times. (48 sts)
     Rows 13-16: Inc row, 3 rows straight. (50 sts)
@@ -18,11 +14,12 @@ test "a sleeve's words" {
 }
 
 test "a sleeve with no increases is worked straight" {
-  expect write(sleeve(40, 0, 16)).lines()[1] == "Rows 1-16: 16 rows straight. (40 sts)"
+  expect write(sleeve_with(pairs: 0, rows: 16)).lines()[1]
+    == "Rows 1-16: 16 rows straight. (40 sts)"
 }
 
 fn expect_words_to_make(cast_on: Int, pairs: Int, rows: Int) {
-  planned = sleeve(cast_on, pairs, rows)
+  planned = sleeve_with(pairs, rows, cast_on: cast_on)
   knitted = knit(key, write(planned))
   expect (knitted[0], knitted.last(), knitted.size - 1) == (cast_on, cast_on + 2 * pairs, rows)
   expect knitted == shaping.stitch_counts(planned)
@@ -34,9 +31,6 @@ test "a knitter who follows the words makes every sleeve of up to 200 rows" {
   }
 }
 
-type Pairs = Int where 0 <= it <= 5_000
-type RightSideRows = Int where 1 <= it <= 5_000
-
 test "and longer ones" (extra_stitches: u16, pairs: Pairs, right_side_rows: RightSideRows) {
   expect_words_to_make(3 + Int(extra_stitches), pairs % (right_side_rows + 1), 2 * right_side_rows)
 }
@@ -46,7 +40,7 @@ test "and the longest" {
 }
 
 test "a band has a line of its own" {
-  expect write(sleeve(40, 5, 20, straight: each(3, 4))) == """
+  expect write(sleeve_with(pairs: 5, rows: 20, straight: each(3, 4))) == """
     Cast on 40 sts and work the cuff, ending with a WS row.
     Rows 1-4: 4 rows straight. (40 sts)
     Rows 5-16: [Inc row, 1 row straight, Inc row, 3 rows straight] 2 times. (48 sts)
@@ -62,7 +56,7 @@ fn work_in(words: Str) -> List<Text> {
 }
 
 fn expect_band_then_shorter_sleeve(pairs: Int, rows: Int, straight_rows: Straight) {
-  planned = sleeve(41, pairs, rows, straight_rows)
+  planned = sleeve_with(pairs, rows, straight_rows, cast_on: 41)
   words = write(planned)
   knitted = knit(key, words)
   expect (knitted[0], knitted.last(), knitted.size - 1) == (41, 41 + 2 * pairs, rows)
@@ -70,7 +64,7 @@ fn expect_band_then_shorter_sleeve(pairs: Int, rows: Int, straight_rows: Straigh
   expect knitted == shaping.stitch_counts(planned)
 
   band = straight_rows.round_up(2)
-  shorter = write(sleeve(41, pairs, rows - band))
+  shorter = write(sleeve_with(pairs, rows - band, cast_on: 41))
   expect knitted[band..] == knit(key, shorter)
   expect work_in(words)[1..] == work_in(shorter)
 }
@@ -111,5 +105,6 @@ test "a knitter who is given a wrong key goes wrong" {
     ("Work flat", "Work in the round"),
   )
   expect key.contains(right)
-  expect knit(key.replace(right, wrong), write(sleeve(40, 5, 16))) fails Mistake { .. }
+  words = write(sleeve_with(pairs: 5, rows: 16))
+  expect knit(key.replace(right, wrong), words) fails Mistake { .. }
 }

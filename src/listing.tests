@@ -1,36 +1,37 @@
-import ./calculator { Counts }
 import ./instructions
 import ./knitter { Mistake, knit, knit_listed }
+import ./samples { Pairs, RightSideRows, sleeve_with }
 import ./sleeve { Straight }
 
-fn sleeve(pairs: Int, rows: Int, straight: Straight = 0) -> Sleeve {
-  Sleeve(Counts { cast_on: 40, top: 40 + 2 * pairs, rows }, straight)
-}
-
 test "no increase rows, or one" {
-  expect write(sleeve(0, 42)) == "no increases"
-  expect write(sleeve(1, 42)) == "row 1 [42 sts]"
+  expect write(sleeve_with(pairs: 0, rows: 42)) == "no increases"
+  expect write(sleeve_with(pairs: 1, rows: 42)) == "row 1 [42 sts]"
 }
 
 test "it takes four rows that are equally far apart to be given by their gap" {
-  expect write(sleeve(2, 42)) == "rows 1, 21 [44 sts]"
-  expect write(sleeve(3, 42)) == "rows 1, 15, 29 [46 sts]"
-  expect write(sleeve(4, 40)) == "row 1, then every 10 rows, the last on row 31 [48 sts]"
-  expect write(sleeve(21, 42)) == "row 1, then every 2 rows, the last on row 41 [82 sts]"
+  expect write(sleeve_with(pairs: 2, rows: 42)) == "rows 1, 21 [44 sts]"
+  expect write(sleeve_with(pairs: 3, rows: 42)) == "rows 1, 15, 29 [46 sts]"
+  expect write(sleeve_with(pairs: 4, rows: 40))
+    == "row 1, then every 10 rows, the last on row 31 [48 sts]"
+  expect write(sleeve_with(pairs: 21, rows: 42))
+    == "row 1, then every 2 rows, the last on row 41 [82 sts]"
 }
 
 test "only the gaps between increases count, and not the rows after the last" {
-  expect write(sleeve(4, 42)) == "row 1, then every 10 rows, the last on row 31 [48 sts]"
-  expect write(sleeve(4, 44)) == "rows 1, 11, 23, 33 [48 sts]"
+  expect write(sleeve_with(pairs: 4, rows: 42))
+    == "row 1, then every 10 rows, the last on row 31 [48 sts]"
+  expect write(sleeve_with(pairs: 4, rows: 44)) == "rows 1, 11, 23, 33 [48 sts]"
 }
 
 test "the stitches are given after every tenth row, and once after the last" {
-  expect write(sleeve(10, 24)) == "rows 1, 3, 5, 7, 9, 13, 15, 17, 19, 21 [60 sts]"
-  expect write(sleeve(11, 42)) == "rows 1, 3, 7, 11, 15, 19, 23, 27, 31, 35 [60 sts]; 39 [62 sts]"
+  expect write(sleeve_with(pairs: 10, rows: 24))
+    == "rows 1, 3, 5, 7, 9, 13, 15, 17, 19, 21 [60 sts]"
+  expect write(sleeve_with(pairs: 11, rows: 42))
+    == "rows 1, 3, 7, 11, 15, 19, 23, 27, 31, 35 [60 sts]; 39 [62 sts]"
 }
 
 fn expect_same_sleeve(pairs: Int, rows: Int, straight: Straight = 0) {
-  planned = sleeve(pairs, rows, straight)
+  planned = sleeve_with(pairs, rows, straight)
   expect knit_listed(instructions.row_key, 40, rows, write(planned))
     == knit(instructions.key, instructions.write(planned))
 }
@@ -40,9 +41,6 @@ test "the list and the instructions make the same sleeve, for every one of up to
     for pairs in 0..=rows / 2 { expect_same_sleeve(pairs, rows) }
   }
 }
-
-type Pairs = Int where 0 <= it <= 5_000
-type RightSideRows = Int where 1 <= it <= 5_000
 
 test "and for longer ones" (pairs: Pairs, right_side_rows: RightSideRows) {
   expect_same_sleeve(pairs % (right_side_rows + 1), 2 * right_side_rows)

@@ -2,11 +2,10 @@ import glue
 import ./calculator { Counts, OldCalculator }
 import ./knitter { knit }
 import ./measurements { Measure, Measurements, Number }
-import ./size_chart
+import ./samples { square, worsted }
+import ./size_chart { heading }
 
-const worsted = Gauge { stitches: 20, rows: 28, over: 10 }
-
-const medium = size_chart.read("size,cuff,upper_arm,length\nM,22,34,40")[0]
+const medium = size_chart.read(heading + "M,22,34,40")[0]
 
 fn as_printed(section: Section) -> (Name, Text, Text?) {
   (section.name, section.text(), section.problem())
@@ -48,7 +47,7 @@ test "no measurements cost another size its section" (mistyped: Measurements, co
 
 fn half_centimeters(count: Int) -> Measure { Number.units(count * 5_000) }
 
-// At this gauge, half a centimeter is one stitch or one row.
+// At the square gauge, half a centimeter is one stitch or one row.
 test "the printed words and table describe one sleeve" (cuff: u8, pairs: u8, half_rows: u8) {
   cast_on = Int(cuff) + 3
   top = cast_on + 2 * Int(pairs)
@@ -59,8 +58,7 @@ test "the printed words and table describe one sleeve" (cuff: u8, pairs: u8, hal
     length: half_centimeters(rows),
   }
 
-  gauge = Gauge { stitches: 20, rows: 20, over: 10 }
-  section = write(gauge, [SleeveSize { ..medium, measurements }], with_comparison: true)[0]
+  section = write(square, [SleeveSize { ..medium, measurements }], with_comparison: true)[0]
   parts = section.text().split_text("\n\n").list()
   words = parts[0]
   if top - cast_on > rows {

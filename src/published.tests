@@ -1,11 +1,9 @@
 import glue
 import ./calculator { OldCalculator }
 import ./knitter { her_figure, knit, knit_published }
-import ./size_chart
+import ./samples { dk, square }
+import ./size_chart { heading }
 import ./sleeve { Straight }
-
-// At this gauge, a centimeter is two stitches or two rows.
-const square = Gauge { stitches: 20, rows: 20, over: 10 }
 
 fn sections_for(
   gauge: Gauge,
@@ -13,12 +11,7 @@ fn sections_for(
   with_comparison: Bool = false,
   straight: Straight = 0,
 ) -> List<Section> {
-  pattern.write(
-    gauge,
-    size_chart.read("size,cuff,upper_arm,length\n{sizes}"),
-    with_comparison,
-    straight,
-  )
+  pattern.write(gauge, size_chart.read(heading + sizes), with_comparison, straight)
 }
 
 fn publish(sizes: Str, gauge: Gauge = square) -> Text {
@@ -64,12 +57,11 @@ fn chart_row(name: Str, size: Drawn) -> Text {
 }
 
 test "every knitter gets her own size, and a withheld one no figure" (chart: Chart) {
-  gauge = Gauge { stitches: 22, rows: 30, over: 10 }
   (chart_unit, scale) = each((Unit.cm, 1.0), (Unit.inch, 2.54))
   straight: Straight = each(0, 21)
   rows = List.filled_by(chart.size, at => chart_row("{at}XL", chart[at]))
-  sections = sections_for(gauge, rows.join(""), straight: straight)
-  text = write(gauge, chart_unit, sections)
+  sections = sections_for(dk, rows.join(""), straight: straight)
+  text = write(dk, chart_unit, sections)
   if sections.all(section => section.problem() is not none) {
     expect text == sections.map(part => "Size {part.name.text}: {part.text()}").join("")
     return

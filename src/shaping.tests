@@ -1,41 +1,38 @@
-import ./calculator { Counts }
-import ./sleeve { Straight }
-
-fn sleeve(pairs: Int, rows: Int, straight: Straight = 0) -> Sleeve {
-  Sleeve(Counts { cast_on: 40, top: 40 + 2 * pairs, rows }, straight)
-}
+import ./samples { sleeve_with }
 
 test "the spare rows are shared out along the arm" {
-  expect intervals(sleeve(6, 30)) == [4, 6, 4, 6, 4, 6]
-  expect intervals(sleeve(7, 48)) == [6, 6, 8, 6, 8, 6, 8]
+  expect intervals(sleeve_with(pairs: 6, rows: 30)) == [4, 6, 4, 6, 4, 6]
+  expect intervals(sleeve_with(pairs: 7, rows: 48)) == [6, 6, 8, 6, 8, 6, 8]
 }
 
 test "increases that divide evenly have one interval" {
-  expect intervals(sleeve(4, 24)) == [6, 6, 6, 6]
-  expect intervals(sleeve(3, 6)) == [2, 2, 2]
-  expect intervals(sleeve(1, 10)) == [10]
+  expect intervals(sleeve_with(pairs: 4, rows: 24)) == [6, 6, 6, 6]
+  expect intervals(sleeve_with(pairs: 3, rows: 6)) == [2, 2, 2]
+  expect intervals(sleeve_with(pairs: 1, rows: 10)) == [10]
 }
 
 test "increase rows are numbered from 1" {
-  expect increase_rows(sleeve(6, 30)) == [1, 5, 11, 15, 21, 25]
-  expect increase_rows(sleeve(0, 30)).is_empty()
+  expect increase_rows(sleeve_with(pairs: 6, rows: 30)) == [1, 5, 11, 15, 21, 25]
+  expect increase_rows(sleeve_with(pairs: 0, rows: 30)).is_empty()
 }
 
 test "stitches are counted row by row" {
-  expect stitch_counts(sleeve(2, 6)) == [40, 42, 42, 44, 44, 44, 44]
-  expect stitch_counts(sleeve(0, 2)) == [40, 40, 40]
+  expect stitch_counts(sleeve_with(pairs: 2, rows: 6)) == [40, 42, 42, 44, 44, 44, 44]
+  expect stitch_counts(sleeve_with(pairs: 0, rows: 2)) == [40, 40, 40]
 }
 
 test "every small sleeve stays within a pair of stitches above a perfect taper" {
   for rows in 2..=120 by 2 {
     for pairs in 0..=rows / 2 {
-      counts = stitch_counts(sleeve(pairs, rows))
+      counts = stitch_counts(sleeve_with(pairs, rows))
       for row in 0..=rows by 2 { expect counts[row] == 40 + 2 * (row * pairs).ceil_div(rows) }
     }
   }
 }
 
 test "with a band, rows are still numbered from the cuff" {
-  expect increase_rows(sleeve(6, 40, straight: each(9, 10))) == [11, 15, 21, 25, 31, 35]
-  expect stitch_counts(sleeve(2, 8, straight: 2)) == [40, 40, 40, 42, 42, 44, 44, 44, 44]
+  expect increase_rows(sleeve_with(pairs: 6, rows: 40, straight: each(9, 10)))
+    == [11, 15, 21, 25, 31, 35]
+  expect stitch_counts(sleeve_with(pairs: 2, rows: 8, straight: 2))
+    == [40, 40, 40, 42, 42, 44, 44, 44, 44]
 }

@@ -1,6 +1,6 @@
+import ./samples { worsted }
 import ./sleeve { Unknittable }
 
-const worsted = Gauge { stitches: 20, rows: 28, over: 10 }
 const medium = Measurements { cuff: 22, upper_arm: 34, length: 40 }
 
 test "a size gets the old calculator's counts" {
