@@ -44,7 +44,7 @@ fn is_nearest(count: Int, step: Int, exact: Int, per: Int) -> Bool {
 }
 
 // The program's own check allows any count within one, so it wouldn't notice a change in rounding.
-test "every count is the nearest" (
+test "the old sizing rounds every count to the nearest" (
   stitches: Tenths,
   rows: Tenths,
   cuff: Tenths,

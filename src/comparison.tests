@@ -16,7 +16,7 @@ test "the real Python module agrees on every sleeve of up to 200 rows" {
   }
 }
 
-test "and on longer ones that divide evenly" (pairs: u8, spare_rows: u8) {
+test "old and new match on longer sleeves that divide evenly" (pairs: u8, spare_rows: u8) {
   increases = Int(pairs) + 1
   longest_interval = 5_000 / increases
   rows = 2 * increases * (Int(spare_rows) % longest_interval + 1)

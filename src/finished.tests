@@ -8,7 +8,7 @@ test "a sleeve is measured by its counts, in either unit" {
   expect measure(large, dk, :cm, :inch) == Lengths { cuff: 9.25, upper_arm: 14.75, length: 17.25 }
 }
 
-test "a tie rounds up" {
+test "a published length that ties rounds up" {
   expect length_of(81, 40, 10, :cm, :cm) == 20.5     // 20.25 cm
   expect length_of(57, 32, 4, :inch, :inch) == 7.25  // 7.125 in
   expect length_of(100, 32, 4, :inch, :cm) == 32     // 12.5 in, or 31.75 cm
@@ -35,7 +35,7 @@ test "the largest and smallest sizes can be measured" {
 }
 
 // This sleeve is straight, and as long as the gauge square, so that it can usually be knitted.
-test "and so can any width" (stitches: Measure, over: Measure, width: Measure) {
+test "a sleeve of any width can be measured" (stitches: Measure, over: Measure, width: Measure) {
   expect_measured(
     Gauge { stitches, rows: 30, over },
     Measurements { cuff: width, upper_arm: width, length: over },

@@ -3,7 +3,7 @@ import ./samples { Pairs, RightSideRows, sleeve_with }
 import ./shaping
 import ./sleeve { Straight }
 
-test "a sleeve's words" {
+test "a sleeve's words give its cast-on, each repeat and its final count" {
   expect write(sleeve_with(pairs: 5, rows: 16)) == """
     Cast on 40 sts and work the cuff, ending with a WS row.
     Rows 1-12: [Inc row, 1 row straight, Inc row, 3 rows straight] 2 times. (48 sts)
@@ -31,11 +31,15 @@ test "a knitter who follows the words makes every sleeve of up to 200 rows" {
   }
 }
 
-test "and longer ones" (extra_stitches: u16, pairs: Pairs, right_side_rows: RightSideRows) {
+test "a knitter who follows the words makes generated sleeves of any length" (
+  extra_stitches: u16,
+  pairs: Pairs,
+  right_side_rows: RightSideRows,
+) {
   expect_words_to_make(3 + Int(extra_stitches), pairs % (right_side_rows + 1), 2 * right_side_rows)
 }
 
-test "and the longest" {
+test "a knitter who follows the words makes sleeves of 10,000 rows" {
   expect_words_to_make(41, each(0, 1, 3_089, 4_999, 5_000), 10_000)
 }
 
@@ -79,7 +83,7 @@ test "above any band, a sleeve of up to 60 rows is worded and knitted as one tha
   }
 }
 
-test "and so is the longest" {
+test "above a band, a sleeve of 10,000 rows is worded and knitted as one that much shorter" {
   (pairs, straight_rows) = each((4_999, 1), (3_089, 20), (7, 4_321), (1, 9_997), (1, 9_998))
   expect_band_then_shorter_sleeve(pairs, 10_000, straight_rows)
 }

@@ -3,7 +3,7 @@ import ./knitter { Mistake, knit, knit_listed }
 import ./samples { Pairs, RightSideRows, sleeve_with }
 import ./sleeve { Straight }
 
-test "no increase rows, or one" {
+test "a sleeve with no increase rows, or one, is listed in its own words" {
   expect write(sleeve_with(pairs: 0, rows: 42)) == "no increases"
   expect write(sleeve_with(pairs: 1, rows: 42)) == "row 1 [42 sts]"
 }
@@ -42,13 +42,18 @@ test "the list and the instructions make the same sleeve, for every one of up to
   }
 }
 
-test "and for longer ones" (pairs: Pairs, right_side_rows: RightSideRows) {
+test "the list and the instructions make the same sleeve, for generated ones of any length" (
+  pairs: Pairs,
+  right_side_rows: RightSideRows,
+) {
   expect_same_sleeve(pairs % (right_side_rows + 1), 2 * right_side_rows)
 }
 
-test "and for the longest" { expect_same_sleeve(each(0, 1, 3_089, 4_999, 5_000), 10_000) }
+test "the list and the instructions make the same sleeve of 10,000 rows" {
+  expect_same_sleeve(each(0, 1, 3_089, 4_999, 5_000), 10_000)
+}
 
-test "and for every one of up to 60 rows with a band" {
+test "the list and the instructions make the same sleeve, for every band in up to 60 rows" {
   for rows in 2..=60 by 2 {
     for straight in 1..=rows {
       for pairs in 0..=(rows - straight) / 2 { expect_same_sleeve(pairs, rows, straight) }

@@ -1,7 +1,7 @@
 // Each name is tried in a whole chart, so that its column and line are checked too.
 import ./size_chart { BadChart, heading, refusal }
 
-test "a name that only looks the same as another is a repeat too" {
+test "a name that only looks the same as another is a repeat" {
   expect refusal(heading + "S,20,30,44\nS\u{a0},22,34,44")
     == "size: S\u{a0} is listed twice, on line 3"
   expect refusal(heading + "B\u{e9}b\u{e9},20,30,44\nBe\u{301}be\u{301},22,34,44")
@@ -113,7 +113,7 @@ test "a name with a comma or a round bracket is a mistake only when publishing" 
   }
 }
 
-test "other names and other columns are published as they are" {
+test "a name with other punctuation is published, whatever the other columns hold" {
   chart = "size,cuff,upper_arm,length,notes (any)\nM/L [2-4 y.],20,30,44,\"snug, (new)\""
   expect size_chart.read(chart, is_for_publishing: true) == size_chart.read(chart)
 }

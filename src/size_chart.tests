@@ -77,7 +77,10 @@ test "a chart's layout never changes its sizes" (layouts: List<Layout>, rows: Li
     == [("S", Measurements { cuff: 20, upper_arm: 30.5, length: 44 })]
 }
 
-test "nor hides a half-written size" (layouts: List<Layout>, rows: List<EmptyRow>) {
+test "a chart's layout never hides a half-written size" (
+  layouts: List<Layout>,
+  rows: List<EmptyRow>,
+) {
   no_name = "size: is blank"
   no_number = "is empty, but must be a number with at most 4 decimal places"
   (size, mistake) = each(

@@ -19,7 +19,7 @@ test "a sleeve may have 10,000 rows, but no more" {
   expect from_counts(40, 10_042, 10_002) fails :too_long(10_002)
 }
 
-test "every other reason is reported before too long" {
+test "a sleeve is called too long only if nothing else is wrong with it" {
   expect from_counts(2, 10, 10_002) fails :cuff_too_narrow(2)
   expect from_counts(40, 38, 10_002) fails :narrows(40, 38)
   expect from_counts(40, 43, 10_002) fails :unpaired(3)
@@ -29,7 +29,7 @@ test "every other reason is reported before too long" {
 
 test "a sleeve needs no increases" { expect from_counts(3, 3, 2).pairs() == 0 }
 
-test "other counts that can't be knitted are refused, each with its reason" {
+test "counts that can't be knitted are refused, each with its reason" {
   expect from_counts(2, 10, 20) fails :cuff_too_narrow(2)
   expect from_counts(40, 38, 20) fails :narrows(40, 38)
   expect from_counts(40, 43, 20) fails :unpaired(3)

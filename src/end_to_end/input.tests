@@ -132,7 +132,7 @@ test "every part of the gauge has to be given, and above 0" with scenarios {
   }
 }
 
-test "a pattern can be published in no other unit" with scenarios {
+test "a pattern can be published only in cm or in" with scenarios {
   unit = each("mm", "inch", "CM", "")
   chart = heading + "S,200,300,430\n"
   result = run_sleeves("--stitches 22 --rows 30 --over 100 --publish={unit} chart.csv", chart)

@@ -176,7 +176,7 @@ test "a size that rounds to 10,000 rows gets its instructions" with scenarios {
   }
 }
 
-test "a longer size is withheld, and has no table" with scenarios {
+test "a size of over 10,000 rows is withheld, and has no table" with scenarios {
   compare = each("", "--compare ")
   message = too_long(10_002)
   chart = heading + "Tapered,20,30,5000.5\nStraight,20,20,5000.5\n"
