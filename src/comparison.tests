@@ -53,11 +53,11 @@ test "when the increases don't divide evenly, only the ends have to agree" {
 }
 
 test "with a band, both stay on the cast-on, and then are as for a sleeve that much shorter" {
-  straight = each(1, 2, 7, 20)
-  band = straight.round_up(2)
+  asked_band = each(1, 2, 7, 20)
+  band = asked_band.round_up(2)
   for rows in 2..=40 by 2 {
     for pairs in 1..=rows / 2 {
-      banded = compare(sleeve_with(pairs, band + rows, straight))
+      banded = compare(sleeve_with(pairs, band + rows, asked_band))
       shorter = compare(sleeve_with(pairs, rows))
       expect banded.old_counts == List.filled(band, 40) + shorter.old_counts
       expect banded.new_counts == List.filled(band, 40) + shorter.new_counts
@@ -67,7 +67,7 @@ test "with a band, both stay on the cast-on, and then are as for a sleeve that m
 }
 
 test "a band hides no disagreement" {
-  banded = sleeve_with(pairs: 2, rows: 6, straight: 2)
+  banded = sleeve_with(pairs: 2, rows: 6, asked_band: 2)
   expect compare_with_old([], banded) fails :different_rows
   expect compare_with_old([40, 40, 40, 42, 42, 44, 44], banded) fails :different_rows
   expect compare_with_old([38, 42, 42, 44, 44], banded) fails :different_ends

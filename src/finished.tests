@@ -44,7 +44,7 @@ test "a sleeve of any width can be measured" (stitches: Measure, over: Measure, 
 
 // The claims only cover calls that return, so this is mainly to show that nothing overflows.
 fn expect_measured(gauge: Gauge, measurements: Measurements) {
-  sized = sizing.size_sleeve(gauge, measurements) catch _ { return }
+  sized = sizing.size_sleeve(gauge, measurements, asked_band: 0) catch _ { return }
   width = F64(sized.top) * F64(gauge.over.units) / F64(gauge.stitches.units)
   length = F64(sized.rows) * F64(gauge.over.units) / F64(gauge.rows.units)
   for (chart_unit, unit, scale, allowed) in [

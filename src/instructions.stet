@@ -17,7 +17,7 @@ pub fn write(sleeve: Sleeve) -> Text {
   var text = "Cast on {sleeve.cast_on} sts and work the cuff, ending with a WS row.\n"
   unshaped = if sleeve.pairs() == 0 { sleeve.rows } else { sleeve.band }
   if unshaped > 0 {
-    text.add(line(1, unshaped, straight(unshaped), sleeve.cast_on))
+    text.add(line(1, unshaped, straight_words(unshaped), sleeve.cast_on))
   }
 
   for step in steps(sleeve) {
@@ -32,10 +32,10 @@ fn line(first_row: Int, last_row: Int, work: Str, stitches: Int) -> Text {
 }
 
 fn words_for(repeat: Repeat) -> Text {
-  once = repeat.intervals.map(interval => "Inc row, {straight(interval - 1)}").join(", ")
+  once = repeat.intervals.map(interval => "Inc row, {straight_words(interval - 1)}").join(", ")
   if repeat.times == 1 { once } else { "[{once}] {repeat.times} times" }
 }
 
-fn straight(rows: Int) -> Text {
+fn straight_words(rows: Int) -> Text {
   if rows == 1 { "1 row straight" } else { "{rows} rows straight" }
 }

@@ -1,7 +1,7 @@
 import ./knitter { Mistake, knit }
 import ./samples { Pairs, RightSideRows, sleeve_with }
 import ./shaping
-import ./sleeve { Straight }
+import ./sleeve { AskedBand }
 
 test "a sleeve's words give its cast-on, each repeat and its final count" {
   expect write(sleeve_with(pairs: 5, rows: 16)) == """
@@ -44,7 +44,7 @@ test "a knitter who follows the words makes sleeves of 10,000 rows" {
 }
 
 test "a band has a line of its own" {
-  expect write(sleeve_with(pairs: 5, rows: 20, straight: each(3, 4))) == """
+  expect write(sleeve_with(pairs: 5, rows: 20, asked_band: each(3, 4))) == """
     Cast on 40 sts and work the cuff, ending with a WS row.
     Rows 1-4: 4 rows straight. (40 sts)
     Rows 5-16: [Inc row, 1 row straight, Inc row, 3 rows straight] 2 times. (48 sts)
@@ -59,15 +59,15 @@ fn work_in(words: Str) -> List<Text> {
   words.lines().filter(text => text.starts_with("Rows ")).map(text => "{text.cut(':').1 else ""}")
 }
 
-fn expect_band_then_shorter_sleeve(pairs: Int, rows: Int, straight_rows: Straight) {
-  planned = sleeve_with(pairs, rows, straight_rows, cast_on: 41)
+fn expect_band_then_shorter_sleeve(pairs: Int, rows: Int, asked_band: AskedBand) {
+  planned = sleeve_with(pairs, rows, asked_band, cast_on: 41)
   words = write(planned)
   knitted = knit(key, words)
   expect (knitted[0], knitted.last(), knitted.size - 1) == (41, 41 + 2 * pairs, rows)
-  expect knitted[..straight_rows + 1].all(stitches => stitches == 41)
+  expect knitted[..asked_band + 1].all(stitches => stitches == 41)
   expect knitted == shaping.stitch_counts(planned)
 
-  band = straight_rows.round_up(2)
+  band = asked_band.round_up(2)
   shorter = write(sleeve_with(pairs, rows - band, cast_on: 41))
   expect knitted[band..] == knit(key, shorter)
   expect work_in(words)[1..] == work_in(shorter)
@@ -75,17 +75,17 @@ fn expect_band_then_shorter_sleeve(pairs: Int, rows: Int, straight_rows: Straigh
 
 test "above any band, a sleeve of up to 60 rows is worded and knitted as one that much shorter" {
   for rows in 4..=60 by 2 {
-    for straight_rows in 1..=rows - 2 {
-      for pairs in 1..=(rows - straight_rows) / 2 {
-        expect_band_then_shorter_sleeve(pairs, rows, straight_rows)
+    for asked_band in 1..=rows - 2 {
+      for pairs in 1..=(rows - asked_band) / 2 {
+        expect_band_then_shorter_sleeve(pairs, rows, asked_band)
       }
     }
   }
 }
 
 test "above a band, a sleeve of 10,000 rows is worded and knitted as one that much shorter" {
-  (pairs, straight_rows) = each((4_999, 1), (3_089, 20), (7, 4_321), (1, 9_997), (1, 9_998))
-  expect_band_then_shorter_sleeve(pairs, 10_000, straight_rows)
+  (pairs, asked_band) = each((4_999, 1), (3_089, 20), (7, 4_321), (1, 9_997), (1, 9_998))
+  expect_band_then_shorter_sleeve(pairs, 10_000, asked_band)
 }
 
 test "the narrowest cuff has room for the key's increase row" { expect_words_to_make(3, 2, 4) }

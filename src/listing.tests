@@ -1,7 +1,7 @@
 import ./instructions
 import ./knitter { Mistake, knit, knit_listed }
 import ./samples { Pairs, RightSideRows, sleeve_with }
-import ./sleeve { Straight }
+import ./sleeve { AskedBand }
 
 test "a sleeve with no increase rows, or one, is listed in its own words" {
   expect write(sleeve_with(pairs: 0, rows: 42)) == "no increases"
@@ -30,8 +30,8 @@ test "the stitches are given after every tenth row, and once after the last" {
     == "rows 1, 3, 7, 11, 15, 19, 23, 27, 31, 35 [60 sts]; 39 [62 sts]"
 }
 
-fn expect_same_sleeve(pairs: Int, rows: Int, straight: Straight = 0) {
-  planned = sleeve_with(pairs, rows, straight)
+fn expect_same_sleeve(pairs: Int, rows: Int, asked_band: AskedBand = 0) {
+  planned = sleeve_with(pairs, rows, asked_band)
   expect knit_listed(instructions.row_key, 40, rows, write(planned))
     == knit(instructions.key, instructions.write(planned))
 }
@@ -55,8 +55,8 @@ test "the list and the instructions make the same sleeve of 10,000 rows" {
 
 test "the list and the instructions make the same sleeve, for every band in up to 60 rows" {
   for rows in 2..=60 by 2 {
-    for straight in 1..=rows {
-      for pairs in 0..=(rows - straight) / 2 { expect_same_sleeve(pairs, rows, straight) }
+    for asked_band in 1..=rows {
+      for pairs in 0..=(rows - asked_band) / 2 { expect_same_sleeve(pairs, rows, asked_band) }
     }
   }
 }

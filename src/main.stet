@@ -11,18 +11,18 @@ import ./names
 import ./pattern { Section }
 import ./published
 import ./size_chart
-import ./sleeve { Straight }
+import ./sleeve { AskedBand }
 
 // Writes evenly spread sleeve shaping for each size in CHART, a CSV file with the columns size,
 // cuff, upper_arm and length. Give every length in the same unit.
 data Options {
   chart: cli.File,
-  stitches: Measure,       // the stitches across your gauge square
-  rows: Measure,           // the rows up your gauge square
-  over: Measure,           // the side of that square, such as 10 for cm or 4 for inches
-  straight: Straight = 0,  // keep the first N rows above the cuff free of increases
-  compare: Bool,           // also show the old and new stitch counts, row by row
-  publish: Unit?,          // print one text for all sizes, from a chart and gauge in this unit
+  stitches: Measure,        // the stitches across your gauge square
+  rows: Measure,            // the rows up your gauge square
+  over: Measure,            // the side of that square, such as 10 for cm or 4 for inches
+  straight: AskedBand = 0,  // keep the first N rows above the cuff free of increases
+  compare: Bool,            // also show the old and new stitch counts, row by row
+  publish: Unit?,           // print one text for all sizes, from a chart and gauge in this unit
 }
 
 Options is cli.Cli {
@@ -47,12 +47,12 @@ fn main() -> u8 {
   // Once the chart is read, the pattern is written for all of its sizes, with the options that are
   // given.
   claim after size_chart.read(_, _) returned _ { pattern.write returned _ }
-  claim before pattern.write(gauge, sizes, with_comparison, straight) {
+  claim before pattern.write(gauge, sizes, with_comparison, asked_band) {
     (any size_chart.read(_, _) returned listed { listed == sizes })
       and any cli.read<Options>(_, _, _, _, _) returned options {
         (gauge.stitches, gauge.rows, gauge.over) == (options.stitches, options.rows, options.over)
           and with_comparison == options.compare
-          and straight == options.straight
+          and asked_band == options.straight
       }
   }
 
@@ -83,7 +83,7 @@ fn main() -> u8 {
 
   gauge = Gauge { stitches: options.stitches, rows: options.rows, over: options.over }
   sections =
-    pattern.write(gauge, sizes, with_comparison: options.compare, straight: options.straight)
+    pattern.write(gauge, sizes, with_comparison: options.compare, asked_band: options.straight)
   {
     match options.publish {
       some(unit) => print_text(published.write(gauge, unit, sections))

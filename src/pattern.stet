@@ -8,7 +8,7 @@ import ./names { Name }
 import ./size_chart { SleeveSize }
 import ./sizing
 import ./sleeve {
-  Sleeve, Straight, has_band, has_counts, has_too_few_rows, is_knittable, is_too_long,
+  AskedBand, Sleeve, has_band, has_counts, has_too_few_rows, is_knittable, is_too_long,
 }
 
 // What the pattern has to say about one size, however it's laid out.
@@ -22,17 +22,17 @@ pub fn write(
   gauge: Gauge,
   sizes: [SleeveSize],
   with_comparison: Bool,
-  straight: Straight = 0,
+  asked_band: AskedBand,
 ) -> List<Section> {
   // Every size has its own section, in the chart's order, whatever becomes of the others.
   claim result.size == sizes.size
   claim every index, size in sizes {
-    is_section_for(result[index], gauge, size, with_comparison, straight)
+    is_section_for(result[index], gauge, size, with_comparison, asked_band)
   }
 
   var sections = List<Section>()
   for size in sizes {
-    sections.push(write_size(gauge, size, with_comparison, straight))
+    sections.push(write_size(gauge, size, with_comparison, asked_band))
   }
 
   sections
@@ -42,11 +42,11 @@ fn write_size(
   gauge: Gauge,
   size: SleeveSize,
   with_comparison: Bool,
-  straight: Straight,
+  asked_band: AskedBand,
 ) -> Section {
-  claim is_section_for(result, gauge, size, with_comparison, straight)
+  claim is_section_for(result, gauge, size, with_comparison, asked_band)
 
-  sleeve = sizing.size_sleeve(gauge, size.measurements, straight) catch reason {
+  sleeve = sizing.size_sleeve(gauge, size.measurements, asked_band) catch reason {
     problem = "No instructions: {one_line("{reason}")}."
     return Section { name: size.name, outcome: :withheld(problem) }
   }
@@ -114,7 +114,7 @@ spec fn is_section_for(
   gauge: Gauge,
   size: SleeveSize,
   with_comparison: Bool,
-  straight: Int,
+  asked_band: Int,
 ) -> Bool {
   follows_answer = any OldCalculator.size_sleeve(asked_gauge, asked) returned counts {
     asked_gauge == gauge
@@ -124,7 +124,7 @@ spec fn is_section_for(
         counts,
         sizing.fits(counts, gauge, asked),
         with_comparison,
-        straight,
+        asked_band,
       )
   }
 
@@ -148,17 +148,17 @@ spec fn is_right_for(
   counts: Counts,
   fits: Bool,
   with_comparison: Bool,
-  straight: Int,
+  asked_band: Int,
 ) -> Bool {
-  if fits and is_knittable(counts, straight) {
-    return has_instructions(section, counts, with_comparison, straight)
+  if fits and is_knittable(counts, asked_band) {
+    return has_instructions(section, counts, with_comparison, asked_band)
   }
 
-  if fits and has_too_few_rows(counts, straight) {
-    return says_too_few_rows(section, counts, straight)
+  if fits and has_too_few_rows(counts, asked_band) {
+    return says_too_few_rows(section, counts, asked_band)
   }
 
-  if fits and is_too_long(counts, straight) { return says_too_long(section, counts) }
+  if fits and is_too_long(counts, asked_band) { return says_too_long(section, counts) }
   is_withheld(section)
 }
 
@@ -166,11 +166,11 @@ spec fn has_instructions(
   section: Section,
   counts: Counts,
   with_comparison: Bool,
-  straight: Int,
+  asked_band: Int,
 ) -> Bool {
   :shaped(sleeve, compared) = section.outcome else return false
   has_counts(sleeve, counts)
-    and has_band(sleeve, straight)
+    and has_band(sleeve, asked_band)
     and (compared is not none) == with_comparison
 }
 
@@ -179,12 +179,12 @@ spec fn is_withheld(section: Section) -> Bool {
   section.outcome is :withheld(problem) and problem.starts_with("No instructions: ")
 }
 
-spec fn says_too_few_rows(section: Section, counts: Counts, straight: Int) -> Bool {
+spec fn says_too_few_rows(section: Section, counts: Counts, asked_band: Int) -> Bool {
   :withheld(problem) = section.outcome else return false
   added = counts.top - counts.cast_on
   reason = "too few rows: adding {added} stitches in pairs on right-side rows takes {added} rows"
-  left = if counts.rows > straight { counts.rows - straight } else { 0 }
-  has = if straight > 0 { "{left} after its straight rows" } else { "{counts.rows}" }
+  left = if counts.rows > asked_band { counts.rows - asked_band } else { 0 }
+  has = if asked_band > 0 { "{left} after its straight rows" } else { "{counts.rows}" }
   is_withheld(section) and problem == "No instructions: {reason}, and this size has {has}."
 }
 

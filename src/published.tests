@@ -3,15 +3,15 @@ import ./calculator { OldCalculator }
 import ./knitter { her_figure, knit, knit_published }
 import ./samples { dk, square }
 import ./size_chart { heading }
-import ./sleeve { Straight }
+import ./sleeve { AskedBand }
 
 fn sections_for(
   gauge: Gauge,
   sizes: Str,
   with_comparison: Bool = false,
-  straight: Straight = 0,
+  asked_band: AskedBand = 0,
 ) -> List<Section> {
-  pattern.write(gauge, size_chart.read(heading + sizes), with_comparison, straight)
+  pattern.write(gauge, size_chart.read(heading + sizes), with_comparison, asked_band)
 }
 
 fn publish(sizes: Str, gauge: Gauge = square) -> Text {
@@ -58,9 +58,9 @@ fn chart_row(name: Str, size: Drawn) -> Text {
 
 test "every knitter gets her own size, and a withheld one no figure" (chart: Chart) {
   (chart_unit, scale) = each((Unit.cm, 1.0), (Unit.inch, 2.54))
-  straight: Straight = each(0, 21)
+  asked_band: AskedBand = each(0, 21)
   rows = List.filled_by(chart.size, at => chart_row("{at}XL", chart[at]))
-  sections = sections_for(dk, rows.join(""), straight: straight)
+  sections = sections_for(dk, rows.join(""), asked_band: asked_band)
   text = write(dk, chart_unit, sections)
   if sections.all(section => section.problem() is not none) {
     expect text == sections.map(part => "Size {part.name.text}: {part.text()}").join("")
@@ -81,7 +81,7 @@ test "every knitter gets her own size, and a withheld one no figure" (chart: Cha
 
     counts = knit_published(text, name)
     expect counts == knit(instructions.key, section.text())
-    expect counts.first_items(straight + 1).all(stitches => stitches == counts[0])
+    expect counts.first_items(asked_band + 1).all(stitches => stitches == counts[0])
 
     last_row = counts.size - 1
     made = [F64(counts[0]) / 2.2, F64(counts[last_row]) / 2.2, F64(last_row) / 3.0]

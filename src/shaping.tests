@@ -31,8 +31,8 @@ test "every small sleeve stays within a pair of stitches above a perfect taper" 
 }
 
 test "with a band, rows are still numbered from the cuff" {
-  expect increase_rows(sleeve_with(pairs: 6, rows: 40, straight: each(9, 10)))
+  expect increase_rows(sleeve_with(pairs: 6, rows: 40, asked_band: each(9, 10)))
     == [11, 15, 21, 25, 31, 35]
-  expect stitch_counts(sleeve_with(pairs: 2, rows: 8, straight: 2))
+  expect stitch_counts(sleeve_with(pairs: 2, rows: 8, asked_band: 2))
     == [40, 40, 40, 42, 42, 44, 44, 44, 44]
 }

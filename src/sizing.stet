@@ -2,12 +2,12 @@
 import ./calculator { Counts, OldCalculator }
 import ./measurements { Gauge, Measure, Measurements, Number }
 import ./sleeve {
-  Sleeve, Straight, Unknittable, has_band, has_counts, has_too_few_rows, is_knittable, is_too_long,
+  AskedBand, Sleeve, Unknittable, has_band, has_counts, has_too_few_rows, is_knittable, is_too_long,
 }
 
 pub type SizingError = too_large | calculator_failed(message: Text) | miscounted(Counts)
 
-pub fn size_sleeve(gauge: Gauge, measurements: Measurements, straight: Straight = 0) -> Sleeve {
+pub fn size_sleeve(gauge: Gauge, measurements: Measurements, asked_band: AskedBand) -> Sleeve {
   // Whatever Python answers, each count is within one of its measurement at this gauge.
   claim if succeeds {
     is_within_one(result.cast_on, measurements.cuff, gauge.stitches, gauge.over)
@@ -26,22 +26,22 @@ pub fn size_sleeve(gauge: Gauge, measurements: Measurements, straight: Straight 
 
   // Counts that fit are refused only if they can't be knitted, and too few rows are called that.
   claim every OldCalculator.size_sleeve(_, _) returned counts {
-    succeeds == (fits(counts, gauge, measurements) and is_knittable(counts, straight))
-      and if succeeds { has_counts(result, counts) and has_band(result, straight) }
+    succeeds == (fits(counts, gauge, measurements) and is_knittable(counts, asked_band))
+      and if succeeds { has_counts(result, counts) and has_band(result, asked_band) }
   }
 
   claim every OldCalculator.size_sleeve(_, _) returned counts {
-    if fits(counts, gauge, measurements) and has_too_few_rows(counts, straight) {
-      fails Unknittable.too_few_rows(pairs, rows, reserved)
+    if fits(counts, gauge, measurements) and has_too_few_rows(counts, asked_band) {
+      fails Unknittable.too_few_rows(pairs, rows, reported)
         and 2 * pairs == counts.top - counts.cast_on
         and rows == counts.rows
-        and if pairs > 0 { reserved == straight }
+        and reported == asked_band
     }
   }
 
   // So is a sleeve that's too long.
   claim every OldCalculator.size_sleeve(_, _) returned counts {
-    if fits(counts, gauge, measurements) and is_too_long(counts, straight) {
+    if fits(counts, gauge, measurements) and is_too_long(counts, asked_band) {
       fails Unknittable.too_long(rows) and rows == counts.rows
     }
   }
@@ -59,7 +59,7 @@ pub fn size_sleeve(gauge: Gauge, measurements: Measurements, straight: Straight 
     fail SizingError.miscounted(counts)
   }
 
-  Sleeve(counts, straight)
+  Sleeve(counts, asked_band)
 }
 
 pub spec fn fits(counts: Counts, gauge: Gauge, measurements: Measurements) -> Bool {

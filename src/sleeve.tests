@@ -1,6 +1,6 @@
 // Unlike sleeve_with in samples.tests, this takes any counts, such as a top that isn't in pairs.
-fn from_counts(cast_on: Int, top: Int, rows: Int, straight: Straight = 0) -> Sleeve {
-  Sleeve(Counts { cast_on, top, rows }, straight)
+fn from_counts(cast_on: Int, top: Int, rows: Int, asked_band: AskedBand = 0) -> Sleeve {
+  Sleeve(Counts { cast_on, top, rows }, asked_band)
 }
 
 test "every right-side row can increase, but no more" {
@@ -41,33 +41,33 @@ expect "{Unknittable.too_few_rows(11, 20, 0)}"
   == "too few rows: adding 22 stitches in pairs on right-side rows takes 22 rows, and this size has 20"
 
 test "every right-side row above the band can increase, but no more" {
-  expect from_counts(40, 50, 20, straight: 10).band == 10
-  expect from_counts(40, 52, 20, straight: 10) fails :too_few_rows(6, 20, 10)
+  expect from_counts(40, 50, 20, asked_band: 10).band == 10
+  expect from_counts(40, 52, 20, asked_band: 10) fails :too_few_rows(6, 20, 10)
 }
 
 test "an odd number of straight rows takes the wrong-side row after them too" {
-  expect from_counts(40, 50, 20, straight: 1).band == 2
-  expect from_counts(40, 50, 20, straight: 9).band == 10
-  expect from_counts(40, 50, 20, straight: 11) fails :too_few_rows(5, 20, 11)
+  expect from_counts(40, 50, 20, asked_band: 1).band == 2
+  expect from_counts(40, 50, 20, asked_band: 9).band == 10
+  expect from_counts(40, 50, 20, asked_band: 11) fails :too_few_rows(5, 20, 11)
 }
 
 test "a sleeve with no increases has no band" {
-  straight = each(1, 6, 7, 10_000)
-  expect from_counts(40, 40, 6, straight) == from_counts(40, 40, 6)
-  expect from_counts(40, 40, 0, straight) fails :no_rows
+  asked_band = each(1, 6, 7, 10_000)
+  expect from_counts(40, 40, 6, asked_band) == from_counts(40, 40, 6)
+  expect from_counts(40, 40, 0, asked_band) fails :no_rows
 }
 
 test "with a band, the reasons keep their order, and its rows count toward the limit" {
-  expect from_counts(2, 62, 20, straight: 30) fails :cuff_too_narrow(2)
-  expect from_counts(40, 38, 20, straight: 30) fails :narrows(40, 38)
-  expect from_counts(40, 42, 0, straight: 30) fails :too_few_rows(1, 0, 30)
-  expect from_counts(40, 44, 10_002, straight: 10_000) fails :too_few_rows(2, 10_002, 10_000)
-  expect from_counts(40, 42, 10_002, straight: 10_000) fails :too_long(10_002)
+  expect from_counts(2, 62, 20, asked_band: 30) fails :cuff_too_narrow(2)
+  expect from_counts(40, 38, 20, asked_band: 30) fails :narrows(40, 38)
+  expect from_counts(40, 42, 0, asked_band: 30) fails :too_few_rows(1, 0, 30)
+  expect from_counts(40, 44, 10_002, asked_band: 10_000) fails :too_few_rows(2, 10_002, 10_000)
+  expect from_counts(40, 42, 10_002, asked_band: 10_000) fails :too_long(10_002)
 }
 
 test "too few rows are counted after the straight rows, and never below 0" {
-  (straight, left) = each((10, 10), (9, 11), (19, 1), (20, 0), (21, 0), (10_000, 0))
-  expect "{Unknittable.too_few_rows(6, 20, straight)}"
+  (asked_band, left) = each((10, 10), (9, 11), (19, 1), (20, 0), (21, 0), (10_000, 0))
+  expect "{Unknittable.too_few_rows(6, 20, asked_band)}"
     == "too few rows: adding 12 stitches in pairs on right-side rows takes 12 rows, and this size "
       + "has {left} after its straight rows"
 }
