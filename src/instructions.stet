@@ -15,9 +15,9 @@ pub const key = row_key + "[...] 3 times: Work what's in the brackets 3 times in
 
 pub fn write(sleeve: Sleeve) -> Text {
   var text = "Cast on {sleeve.cast_on} sts and work the cuff, ending with a WS row.\n"
-  unshaped = if sleeve.pairs() == 0 { sleeve.rows } else { sleeve.band }
-  if unshaped > 0 {
-    text.add(line(1, unshaped, straight_words(unshaped), sleeve.cast_on))
+  rows = sleeve.rows_before_increases()
+  if rows > 0 {
+    text.add(line(1, rows, straight_words(rows), sleeve.cast_on))
   }
 
   for step in steps(sleeve) {

@@ -98,9 +98,9 @@ pub fn stitch_counts(sleeve: Sleeve) -> List<Int> {
     }
   }
 
-  var counts = List.filled(sleeve.band + 1, sleeve.cast_on), stitches = sleeve.cast_on
+  var counts = List.filled(sleeve.rows_before_increases() + 1, sleeve.cast_on)
+  var stitches = sleeve.cast_on
   spread = intervals(sleeve)
-  if spread.is_empty() { counts.grow_by(sleeve.rows, stitches) }
   for done, interval in spread {
     invariant stitches == sleeve.cast_on + 2 * done
     invariant if not spread.is_empty() { counts.size == sleeve.band + spread[..done].sum() + 1 }

@@ -103,6 +103,11 @@ pub spec fn has_band(sleeve: Sleeve, asked_band: Int) -> Bool {
 // The number of increase rows.
 pub fn Sleeve.pairs(self) -> Int { (@top - @cast_on) / 2 }
 
+// The rows that are worked straight from the cuff: the band, or all of them if nothing is added.
+pub fn Sleeve.rows_before_increases(self) -> Int {
+  if @pairs() == 0 { @rows } else { @band }
+}
+
 // The rows above the band, which the increases are spread over.
 pub fn Sleeve.shaped_rows(self) -> Int { @rows - @band }
 

@@ -57,6 +57,12 @@ test "a sleeve with no increases has no band" {
   expect from_counts(40, 40, 0, asked_band) fails :no_rows
 }
 
+test "the rows before the increases are the band, or the whole of a sleeve that has none" {
+  expect from_counts(40, 50, 20).rows_before_increases() == 0
+  expect from_counts(40, 50, 20, asked_band: 9).rows_before_increases() == 10
+  expect from_counts(40, 40, 20, asked_band: 9).rows_before_increases() == 20
+}
+
 test "with a band, the reasons keep their order, and its rows count toward the limit" {
   expect from_counts(2, 62, 20, asked_band: 30) fails :cuff_too_narrow(2)
   expect from_counts(40, 38, 20, asked_band: 30) fails :narrows(40, 38)
