@@ -4,6 +4,9 @@
 pub type Number = Decimal(4)
 pub type Measure = Number where it > 0, "must be above 0"
 
+// A Number is held as a count of its smallest units, and this many of them make 1.
+pub const units_per_whole = 10.pow(Number.places)
+
 // The stitches and rows in a square of fabric whose side is `over`.
 pub data Gauge { stitches: Measure, rows: Measure, over: Measure }
 

@@ -1,6 +1,6 @@
 // Asks the old calculator for a size's counts, and checks them before anything relies on them.
 import ./calculator { Counts, OldCalculator }
-import ./measurements { Gauge, Measure, Measurements, Number }
+import ./measurements { Gauge, Measure, Measurements, units_per_whole }
 import ./sleeve {
   AskedBand, Sleeve, Unknittable, has_band, has_counts, has_too_few_rows, is_knittable, is_too_long,
 }
@@ -99,7 +99,7 @@ fn allowed_counts(length: Measure, swatch_count: Measure, over: Measure) -> Allo
   }
 
   exact = i128(length.units) * swatch_count.units
-  per_count = i128(over.units) * 10_000
+  per_count = i128(over.units) * units_per_whole
   fewest = Int.of((exact + per_count - 1) / per_count - 1) else fail SizingError.too_large
   most = Int.of(exact / per_count + 1) else fail SizingError.too_large
   Allowed { fewest, most }
