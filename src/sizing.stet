@@ -8,13 +8,6 @@ import ./sleeve {
 pub type SizingError = too_large | calculator_failed(message: Text) | miscounted(Counts)
 
 pub fn size_sleeve(gauge: Gauge, measurements: Measurements, asked_band: AskedBand) -> Sleeve {
-  // Whatever Python answers, each count is within one of its measurement at this gauge.
-  claim if succeeds {
-    is_within_one(result.cast_on, measurements.cuff, gauge.stitches, gauge.over)
-      and is_within_one(result.top, measurements.upper_arm, gauge.stitches, gauge.over)
-      and is_within_one(result.rows, measurements.length, gauge.rows, gauge.over)
-  }
-
   // Python is asked about this size, unless there's a count that no number could hold.
   claim OldCalculator.size_sleeve.calls.size
     == if is_countable(gauge, measurements) { 1 } else { 0 }
@@ -24,12 +17,13 @@ pub fn size_sleeve(gauge: Gauge, measurements: Measurements, asked_band: AskedBa
 
   claim if succeeds { OldCalculator.size_sleeve returned _ }
 
-  // Counts that fit are refused only if they can't be knitted, and too few rows are called that.
+  // Whatever Python answers, its counts are kept just when they fit and can be knitted.
   claim every OldCalculator.size_sleeve(_, _) returned counts {
     succeeds == (fits(counts, gauge, measurements) and is_knittable(counts, asked_band))
       and if succeeds { has_counts(result, counts) and has_band(result, asked_band) }
   }
 
+  // Too few rows are called that.
   claim every OldCalculator.size_sleeve(_, _) returned counts {
     if fits(counts, gauge, measurements) and has_too_few_rows(counts, asked_band) {
       fails Unknittable.too_few_rows(pairs, rows, reported)
@@ -62,6 +56,7 @@ pub fn size_sleeve(gauge: Gauge, measurements: Measurements, asked_band: AskedBa
   Sleeve(counts, asked_band)
 }
 
+// Says that each count is within one of its measurement at this gauge.
 pub spec fn fits(counts: Counts, gauge: Gauge, measurements: Measurements) -> Bool {
   is_within_one(counts.cast_on, measurements.cuff, gauge.stitches, gauge.over)
     and is_within_one(counts.top, measurements.upper_arm, gauge.stitches, gauge.over)
