@@ -40,14 +40,14 @@ fn report(exit_code: u8, message: Str) -> u8 {
 
 fn main() -> u8 {
   // Only --help, or a mistake in the options or the chart, stops the pattern from being written.
-  claim pattern.write returned _
+  claim pattern.plan returned _
     or cli.read<Options> failed _
     or ((io.read_text failed _ or size_chart.read failed _) and result == 2)
 
   // Once the chart is read, the pattern is written for all of its sizes, with the options that are
   // given.
-  claim after size_chart.read(_, _) returned _ { pattern.write returned _ }
-  claim before pattern.write(gauge, sizes, with_comparison, asked_band) {
+  claim after size_chart.read(_, _) returned _ { pattern.plan returned _ }
+  claim before pattern.plan(gauge, sizes, with_comparison, asked_band) {
     (any size_chart.read(_, _) returned listed { listed == sizes })
       and any cli.read<Options>(_, _, _, _, _) returned options {
         (gauge.stitches, gauge.rows, gauge.over) == (options.stitches, options.rows, options.over)
@@ -62,7 +62,7 @@ fn main() -> u8 {
   }
 
   // Exactly that pattern is printed, and the exit code says whether anything was withheld.
-  claim every pattern.write(gauge, _, _, _) returned sections {
+  claim every pattern.plan(gauge, _, _, _) returned sections {
     every cli.read<Options>(_, _, _, _, _) returned options {
       if io.with_stdout failed _ {
         result == 3
@@ -83,7 +83,7 @@ fn main() -> u8 {
 
   gauge = Gauge { stitches: options.stitches, rows: options.rows, over: options.over }
   sections =
-    pattern.write(gauge, sizes, with_comparison: options.compare, asked_band: options.straight)
+    pattern.plan(gauge, sizes, with_comparison: options.compare, asked_band: options.straight)
   {
     match options.publish {
       some(unit) => print_text(published.write(gauge, unit, sections))

@@ -1,4 +1,4 @@
-// Writes the sleeves of a pattern, with a section for each size.
+// Decides what each size gets: a sleeve and any table, or the reason why it has none.
 import printf
 import ./calculator { Counts, OldCalculator }
 import ./comparison
@@ -16,9 +16,9 @@ pub data Section { name: Name, outcome: Outcome }
 
 pub type Outcome = shaped(sleeve: Sleeve, compared: Compared?) | withheld(problem: Text)
 
-pub type Compared = side_by_side(Text) | withheld(problem: Text)
+pub type Compared = side_by_side(Text) | no_table(problem: Text)
 
-pub fn write(
+pub fn plan(
   gauge: Gauge,
   sizes: [SleeveSize],
   with_comparison: Bool,
@@ -32,13 +32,13 @@ pub fn write(
 
   var sections = List<Section>()
   for size in sizes {
-    sections.push(write_size(gauge, size, with_comparison, asked_band))
+    sections.push(plan_size(gauge, size, with_comparison, asked_band))
   }
 
   sections
 }
 
-fn write_size(
+fn plan_size(
   gauge: Gauge,
   size: SleeveSize,
   with_comparison: Bool,
@@ -56,10 +56,10 @@ fn write_size(
 }
 
 fn compare(sleeve: Sleeve) -> Compared {
-  claim if result is :withheld(problem) { is_one_line(problem) }
+  claim if result is :no_table(problem) { is_one_line(problem) }
 
   counts = comparison.compare(sleeve) catch reason {
-    return :withheld("No comparison: {one_line("{reason}")}.")
+    return :no_table("No comparison: {one_line("{reason}")}.")
   }
 
   :side_by_side(counts.side_by_side())
@@ -76,11 +76,12 @@ pub fn Section.sleeve(self) -> Sleeve? {
 pub fn Section.problem(self) -> Text? {
   // The exit code goes by this, so no withheld size is passed over, and no good one is blamed.
   claim if @outcome is :withheld(problem) { result == problem }
-  claim if @outcome is :shaped(_, some(:withheld(problem))) { result == problem }
+  claim if @outcome is :shaped(_, some(:no_table(problem))) { result == problem }
   claim if @outcome is :shaped(_, none) { result is none }
 
   match @outcome {
-    :withheld(problem) | :shaped(_, some(:withheld(problem))) => problem
+    :withheld(problem) => problem
+    :shaped(_, some(:no_table(problem))) => problem
     :shaped(_, none | some(:side_by_side(_))) => none
   }
 }
@@ -104,7 +105,7 @@ pub fn Section.text(self) -> Text {
 pub fn Compared.text(self) -> Text {
   match self {
     :side_by_side(lines) => lines
-    :withheld(problem) => "{problem}\n"
+    :no_table(problem) => "{problem}\n"
   }
 }
 

@@ -15,35 +15,35 @@ test "wrong counts from Python withhold the instructions" {
   OldCalculator.size_sleeve.answer_next(Counts { cast_on: 44, top: 88, rows: 112 })
   message = "No instructions: the old calculator's counts (44 to 88 sts over 112 rows) don't fit "
     + "the measurements."
-  expect write(worsted, [medium], with_comparison: true, asked_band: 0).map(as_printed)
+  expect plan(worsted, [medium], with_comparison: true, asked_band: 0).map(as_printed)
     == [(medium.name, "{message}\n", message)]
 }
 
 test "a wrong old shaping withholds only the comparison" {
-  plain = write(worsted, [medium], with_comparison: false, asked_band: 0)
+  plain = plan(worsted, [medium], with_comparison: false, asked_band: 0)
   OldCalculator.stitch_counts.answer_next([44, 68])
   message = "No comparison: the old shaping has a different number of rows."
-  expect write(worsted, [medium], with_comparison: true, asked_band: 0).map(as_printed)
+  expect plan(worsted, [medium], with_comparison: true, asked_band: 0).map(as_printed)
     == [(medium.name, "{plain[0].text()}\n{message}\n", message)]
 }
 
 test "Python's message can't pass for a part of the pattern" {
   error = glue.LibraryError { message: "bad\n\nSize L\nCast on 9 sts\u{1b}[2J" }
   shown = "the old calculator failed: bad\u{fffd}\u{fffd}Size L\u{fffd}Cast on 9 sts\u{fffd}[2J.\n"
-  words = write(worsted, [medium], with_comparison: false, asked_band: 0)[0].text()
+  words = plan(worsted, [medium], with_comparison: false, asked_band: 0)[0].text()
 
   OldCalculator.size_sleeve.answer_next(error)
-  expect write(worsted, [medium], with_comparison: true, asked_band: 0)[0].text()
+  expect plan(worsted, [medium], with_comparison: true, asked_band: 0)[0].text()
     == "No instructions: {shown}"
   OldCalculator.stitch_counts.answer_next(error)
-  expect write(worsted, [medium], with_comparison: true, asked_band: 0)[0].text()
+  expect plan(worsted, [medium], with_comparison: true, asked_band: 0)[0].text()
     == "{words}\nNo comparison: {shown}"
 }
 
 test "no measurements cost another size its section" (mistyped: Measurements, compare: Bool) {
-  alone = write(worsted, [medium], compare, asked_band: 0)[0]
+  alone = plan(worsted, [medium], compare, asked_band: 0)[0]
   sizes = [SleeveSize { ..medium, measurements: mistyped }, medium]
-  sections = write(worsted, sizes, compare, asked_band: 0)
+  sections = plan(worsted, sizes, compare, asked_band: 0)
   expect sections[1] == alone and alone.problem() is none
 }
 
@@ -61,7 +61,7 @@ test "the printed words and table describe one sleeve" (cuff: u8, pairs: u8, hal
   }
 
   size = SleeveSize { ..medium, measurements }
-  section = write(square, [size], with_comparison: true, asked_band: 0)[0]
+  section = plan(square, [size], with_comparison: true, asked_band: 0)[0]
   parts = section.text().split_text("\n\n").list()
   words = parts[0]
   if top - cast_on > rows {

@@ -6,7 +6,7 @@ import ./measurements { Gauge }
 import ./pattern { Section }
 import ./sleeve { Sleeve }
 
-// The sections have to have been written at this gauge, which is in `chart_unit`.
+// The sections have to have been planned at this gauge, which is in `chart_unit`.
 pub fn write(gauge: Gauge, chart_unit: Unit, sections: [Section]) -> Text {
   size_lines = sections.map(size_line).join("")
   sleeves = sections.map(section => section.sleeve())

@@ -11,7 +11,7 @@ fn sections_for(
   with_comparison: Bool = false,
   asked_band: AskedBand = 0,
 ) -> List<Section> {
-  pattern.write(gauge, size_chart.read(heading + sizes), with_comparison, asked_band)
+  pattern.plan(gauge, size_chart.read(heading + sizes), with_comparison, asked_band)
 }
 
 fn publish(sizes: Str, gauge: Gauge = square) -> Text {
