@@ -13,8 +13,16 @@ pub const row_key = """
 // A pattern says this once, above all of its sizes.
 pub const key = row_key + "[...] 3 times: Work what's in the brackets 3 times in all.\n"
 
+// This begins a size's own part of the pattern, in either layout.
+pub fn size_heading(name: Str) -> Text { "\nSize {name}\n" }
+
+// `stitches` is one size's count, or every size's, as in "44 (48, 51)".
+pub fn cast_on_line(stitches: Str) -> Text {
+  "Cast on {stitches} sts and work the cuff, ending with a WS row.\n"
+}
+
 pub fn write(sleeve: Sleeve) -> Text {
-  var text = "Cast on {sleeve.cast_on} sts and work the cuff, ending with a WS row.\n"
+  var text = cast_on_line("{sleeve.cast_on}")
   rows = sleeve.rows_before_increases()
   if rows > 0 {
     text.add(line(1, rows, straight_words(rows), sleeve.cast_on))

@@ -5,9 +5,9 @@ import cli
 import io
 import system
 import ./finished { Unit }
-import ./instructions
 import ./measurements { Gauge, Measure }
 import ./names
+import ./ordinary
 import ./pattern { Section }
 import ./published
 import ./size_chart
@@ -69,7 +69,7 @@ fn main() -> u8 {
       } else {
         result == exit_code_for(sections) and match options.publish {
           some(unit) => io.printed() == published.write(gauge, unit, sections).bytes
-          none => io.printed() == full_text(sections)
+          none => io.printed() == ordinary.full_text(sections)
         }
       }
     }
@@ -87,7 +87,7 @@ fn main() -> u8 {
   {
     match options.publish {
       some(unit) => print_text(published.write(gauge, unit, sections))
-      none => print_pattern(sections)
+      none => ordinary.print(sections)
     }
   } catch e {
     return report(output_lost, "the output is incomplete: {e}")
@@ -97,15 +97,6 @@ fn main() -> u8 {
 }
 
 fn print_text(text: Str) { io.with_stdout(add => add(text)) }
-
-fn print_pattern(sections: [Section]) {
-  claim if succeeds { io.printed() == full_text(sections) }
-
-  io.with_stdout(add => {
-    add(instructions.key)
-    for section in sections { add("\nSize {section.name.text}\n{section.text()}") }
-  })
-}
 
 // Returns the exit code.
 fn report_problems(sections: [Section]) -> u8 {
@@ -118,11 +109,6 @@ fn report_problems(sections: [Section]) -> u8 {
   }
 
   exit_code
-}
-
-// The key, then every section under its size's name, and nothing else.
-spec fn full_text(sections: [Section]) -> [u8] {
-  instructions.key.bytes + sections.flat_map(part => "\nSize {part.name.text}\n{part.text()}".bytes)
 }
 
 spec fn exit_code_for(sections: [Section]) -> Int {

@@ -2,7 +2,6 @@
 import printf
 import ./calculator { Counts, OldCalculator }
 import ./comparison
-import ./instructions
 import ./measurements { Gauge }
 import ./names { Name }
 import ./size_chart { SleeveSize }
@@ -86,22 +85,7 @@ pub fn Section.problem(self) -> Text? {
   }
 }
 
-// What goes under the size's name, when each size is printed by itself.
-pub fn Section.text(self) -> Text {
-  // Whatever becomes of the comparison, it comes after the whole of the instructions.
-  claim match @outcome {
-    :shaped(sleeve, none) => result == instructions.write(sleeve)
-    :shaped(sleeve, some(_)) => "{instructions.write(sleeve)}\n".bytes.is_prefix_of(result.bytes)
-    :withheld(problem) => result == "{problem}\n"
-  }
-
-  match @outcome {
-    :shaped(sleeve, none) => instructions.write(sleeve)
-    :shaped(sleeve, some(compared)) => "{instructions.write(sleeve)}\n{compared.text()}"
-    :withheld(problem) => "{problem}\n"
-  }
-}
-
+// Both layouts show a comparison in this way.
 pub fn Compared.text(self) -> Text {
   match self {
     :side_by_side(lines) => lines

@@ -1,14 +1,16 @@
 import glue
 import ./calculator { Counts, OldCalculator }
+import ./instructions
 import ./knitter { knit }
 import ./measurements { Measure, Measurements, Number }
+import ./ordinary { size_text }
 import ./samples { square, worsted }
 import ./size_chart { heading }
 
 const medium = size_chart.read(heading + "M,22,34,40")[0]
 
 fn as_printed(section: Section) -> (Name, Text, Text?) {
-  (section.name, section.text(), section.problem())
+  (section.name, size_text(section), section.problem())
 }
 
 test "wrong counts from Python withhold the instructions" {
@@ -24,19 +26,19 @@ test "a wrong old shaping withholds only the comparison" {
   OldCalculator.stitch_counts.answer_next([44, 68])
   message = "No comparison: the old shaping has a different number of rows."
   expect plan(worsted, [medium], with_comparison: true, asked_band: 0).map(as_printed)
-    == [(medium.name, "{plain[0].text()}\n{message}\n", message)]
+    == [(medium.name, "{size_text(plain[0])}\n{message}\n", message)]
 }
 
 test "Python's message can't pass for a part of the pattern" {
   error = glue.LibraryError { message: "bad\n\nSize L\nCast on 9 sts\u{1b}[2J" }
   shown = "the old calculator failed: bad\u{fffd}\u{fffd}Size L\u{fffd}Cast on 9 sts\u{fffd}[2J.\n"
-  words = plan(worsted, [medium], with_comparison: false, asked_band: 0)[0].text()
+  words = size_text(plan(worsted, [medium], with_comparison: false, asked_band: 0)[0])
 
   OldCalculator.size_sleeve.answer_next(error)
-  expect plan(worsted, [medium], with_comparison: true, asked_band: 0)[0].text()
+  expect size_text(plan(worsted, [medium], with_comparison: true, asked_band: 0)[0])
     == "No instructions: {shown}"
   OldCalculator.stitch_counts.answer_next(error)
-  expect plan(worsted, [medium], with_comparison: true, asked_band: 0)[0].text()
+  expect size_text(plan(worsted, [medium], with_comparison: true, asked_band: 0)[0])
     == "{words}\nNo comparison: {shown}"
 }
 
@@ -62,7 +64,7 @@ test "the printed words and table describe one sleeve" (cuff: u8, pairs: u8, hal
 
   size = SleeveSize { ..medium, measurements }
   section = plan(square, [size], with_comparison: true, asked_band: 0)[0]
-  parts = section.text().split_text("\n\n").list()
+  parts = size_text(section).split_text("\n\n").list()
   words = parts[0]
   if top - cast_on > rows {
     expect words.starts_with("No instructions: too few rows") and words.lines().size == 1

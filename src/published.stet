@@ -20,7 +20,7 @@ pub fn write(gauge: Gauge, chart_unit: Unit, sections: [Section]) -> Text {
     + "{number(gauge.over)} {chart_unit.symbol}\n"
     + measurement_lines(gauge, chart_unit, sleeves)
     + "\n{instructions.row_key}\n"
-    + "Cast on {cast_on} sts and work the cuff, ending with a WS row.\n"
+    + instructions.cast_on_line(cast_on)
     + "Work {rows} rows: the Inc row where listed for your size, and all others straight.\n"
     + size_lines
     + "You have {top} sts at the underarm.\n"
@@ -36,7 +36,7 @@ fn size_line(section: Section) -> Text {
 
 fn comparison_for(section: Section) -> Text {
   :shaped(_, some(compared)) = section.outcome else return ""
-  "\nSize {section.name.text}\n{compared.text()}"
+  instructions.size_heading(section.name.text) + compared.text()
 }
 
 fn measurement_lines(gauge: Gauge, chart_unit: Unit, sleeves: [Sleeve?]) -> Text {

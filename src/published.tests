@@ -1,6 +1,7 @@
 import glue
 import ./calculator { OldCalculator }
 import ./knitter { her_figure, knit, knit_published }
+import ./ordinary { size_text }
 import ./samples { dk, square }
 import ./size_chart { heading }
 import ./sleeve { AskedBand }
@@ -63,7 +64,7 @@ test "every knitter gets her own size, and a withheld one no figure" (chart: Cha
   sections = sections_for(dk, rows.join(""), asked_band: asked_band)
   text = write(dk, chart_unit, sections)
   if sections.all(section => section.problem() is not none) {
-    expect text == sections.map(part => "Size {part.name.text}: {part.text()}").join("")
+    expect text == sections.map(part => "Size {part.name.text}: {size_text(part)}").join("")
     return
   }
 
@@ -71,7 +72,7 @@ test "every knitter gets her own size, and a withheld one no figure" (chart: Cha
     name = section.name.text
     stated = her_measurements(text, name, chart_unit)
     if section.problem() is not none {
-      expect text.contains("\nSize {name}: {section.text()}")
+      expect text.contains("\nSize {name}: {size_text(section)}")
       expect stated.all(figures => figures == ("-", "-"))
       expect her_figure(text, name, "\nCast on ", " sts") == "-"
       expect her_figure(text, name, "row.\nWork ", " rows") == "-"
@@ -80,7 +81,7 @@ test "every knitter gets her own size, and a withheld one no figure" (chart: Cha
     }
 
     counts = knit_published(text, name)
-    expect counts == knit(instructions.key, section.text())
+    expect counts == knit(instructions.key, size_text(section))
     expect counts.first_items(asked_band + 1).all(stitches => stitches == counts[0])
 
     last_row = counts.size - 1
