@@ -9,10 +9,10 @@ const pullover: Str = embed "../../examples/pullover.csv"
 
 // Each example is an indented block, which is found by its section and its first words.
 table Example     | section: Str            | first_words: Str {
-  chart           | "Running it"            | "size,"
+  chart           | "Writing the chart"     | "size,"
   command         | "Running it"            | "tmp/main "
   size_s          | "Running it"            | "Size S"
-  table_excerpt   | "Running it"            | "  Row "
+  table_excerpt   | "Comparing old and new" | "  Row "
   band_command    | "A band above the cuff" | "tmp/main "
   banded_s        | "A band above the cuff" | "Size S"
   publish_command | "Publishing"            | "tmp/main "
