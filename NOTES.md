@@ -28,57 +28,61 @@
 14. The reason given for refusing a chart is true of that chart.
 
 ## Other rules
+### Counts and shaping
 - The old sizing rounds the cuff to the nearest stitch, the stitches to add to the nearest pair, and
-  the rows to the nearest even number. A tie rounds up. "Too few rows" goes by these rounded counts.
-- The old shaping rounds the interval between increases up, and works the increases that no longer
-  fit on the first free right-side rows.
+  the rows to the nearest even number. A tie rounds up.
+- A sleeve narrows if its upper arm measures more than one stitch less than the rounded cast-on. So
+  one that narrows by less than a stitch can be withheld, if its cuff was rounded up. Any other
+  sleeve with no increases is worked straight.
 - The first increase is on the first right-side row above the cuff and any band, however few
   increases there are.
-- An odd N withholds just the sizes that N + 1 would, but the reason gives their rows less N.
-- The limit of 10,000 rows counts the band's rows too.
-- A sleeve that narrows toward the top is withheld, with that reason. That goes by the rounded
-  counts: it's withheld if its upper arm measures more than one stitch less than the rounded cast-on,
-  and is otherwise worked straight. So one that narrows by less than a stitch can be withheld, if its
-  cuff was rounded up.
-- The increases "divide evenly" when their pairs divide the number of right-side rows above any band,
-  or there are none. A sleeve with none is worked straight.
-- A size is also withheld if it has no rows, or fewer than 3 stitches at the cuff, which an increase
-  row needs. A withheld size has no comparison either.
-- A size gets one reason. A cuff that's too narrow is reported before too few rows, and every
-  other reason for withholding instructions before a sleeve that's too long.
-- When the increases don't divide evenly, the table shows the old counts between the ends just as
-  the old calculator gives them, even an increase on a wrong-side row.
-- If the old shaping breaks rule 4, the reason replaces that size's table, and its instructions stay.
+- A repeat in brackets has at most three increase rows.
+- The band's rows count toward the limit of 10,000. An odd N withholds just the sizes that N + 1
+  would, but the reason gives their rows less N.
+
+### Reasons for withholding
+- A size gets one reason, which is the first of these that applies: the old calculator gave no counts
+  that fit, the cuff is too narrow, the sleeve narrows, its stitches or rows aren't in pairs, it has
+  too few rows for its increases, it has no rows, it's too long.
 - Each reason for withholding something is repeated on standard error, unless the output was lost.
 - A reason shows each line break or other control character in Python's message as U+FFFD.
-- A repeat in brackets has at most three increase rows.
-- Measurements and gauge are above 0, with at most four decimal places, not counting zeros at the end.
-  A sleeve's stitches may be as many as a number can hold.
-- A measurement that isn't a plain number with at most four decimal places is reported as that, even
-  if it's negative or too large as well.
-- The chart's columns may be in any order and any case, with a space for the underscore. Other
-  columns and empty rows are ignored, and so is a row that has something only in other columns. The
-  headings are on the first row that isn't empty.
-- If a column is missing and any heading has a semicolon or a tab, the message adds that cells must be
-  separated by commas.
-- One mistake in the chart stops the whole run. That includes a blank or repeated size name, one with
-  a control character, and a chart with no sizes.
-- For the rule that no cell has both a line break and a comma, a line break is an LF or a CR, and a
+
+### The comparison
+- The old shaping rounds the interval between increases up, and works the increases that no longer
+  fit on the first free right-side rows.
+- The increases "divide evenly" when their pairs divide the number of right-side rows above any band,
+  or there are none.
+- A withheld size has no table. If the old shaping breaks rule 4, the reason replaces that size's
+  table, and its instructions stay. Otherwise the table shows the old counts as they are, even an
+  increase on a wrong-side row.
+
+### The chart
+- The headings are on the first row that isn't empty, in any order and any case, and may have a space
+  for the underscore. If a column is missing and any heading has a semicolon or a tab, the message
+  adds that cells must be separated by commas.
+- Empty rows are ignored, and so is a row that has something only in other columns. A chart with no
+  sizes is a mistake.
+- In the rule that no cell has both a line break and a comma, a line break is an LF or a CR, and a
   comma is only the plain one.
-- A name is repeated if it differs from another only in its kind or number of spaces, in invisible
-  characters or in how an accent is stored. Case counts, so "6m" and "6M" are two sizes.
-- A blank braille cell (U+2800) counts as a space in telling whether a name is blank or repeated, and
-  nowhere else. So a row that has only that for its name is a mistake, and not an empty row.
-- A name of only spaces and invisible characters is reported as blank, even if one of them can't be
-  printed. Any other that can't be printed is reported with the first such character, as in U+200E.
-  Spaces and tabs around a name are dropped first.
-- The unit after `--publish` is `cm` or `in`, in lower case.
-- Whether a published figure is the same for every size goes by the rounded figure, for each unit
-  apart. A withheld size's `-` differs from any number, so the others' are then all written out.
-- An inch is 2.54 cm. Each published length is rounded once, from the exact length, and a tie rounds
-  up. The gauge isn't rounded.
-- A size's published line is never wrapped. It reads "row 1, then every 10 rows" if there are four
-  or more increase rows, all equally far apart, however many straight rows follow the last.
-- With `--publish`, a name with a comma or a round bracket is a mistake in the chart, even if that
-  size would be withheld. Besides the plain ones, just these count: the commas U+060C, U+3001,
-  U+FE50, U+FE51, U+FF0C and U+FF64, and the brackets U+FE59, U+FE5A, U+FF08 and U+FF09.
+- The gauge has the same limits as a measurement, and zeros at the end aren't decimal places. One
+  that isn't a plain number with at most four is reported as that, even if it's negative or too large
+  as well. A sleeve's stitches may be as many as a number can hold.
+- Spaces and tabs around a name are dropped. It's then a mistake for the first of these that applies,
+  though a mistake in its row's measurements is reported before a repeat:
+  - It's blank: it has only spaces, blank braille cells (U+2800) and invisible characters, even ones
+    that can't be printed. A row with only a braille cell for its name isn't an empty row.
+  - It has a character that can't be printed. The message gives the first, as in U+200E.
+  - With `--publish`, it has a comma or a round bracket, even if its size would be withheld. Besides
+    the plain ones, just these count: the commas U+060C, U+3001, U+FE50, U+FE51, U+FF0C and U+FF64,
+    and the brackets U+FE59, U+FE5A, U+FF08 and U+FF09.
+  - It's a repeat: it differs from another only in its kind or number of spaces (a blank braille cell
+    is one), in invisible characters or in how an accent is stored. Case counts, so "6m" and "6M" are
+    two sizes.
+
+### The published text
+- An inch is 2.54 cm. Each length is rounded once, from the exact length, and a tie rounds up. The
+  gauge isn't rounded.
+- Whether a figure is the same for every size goes by the rounded figure, for each unit apart. A
+  withheld size's `-` differs from any number, so the others' are then all written out.
+- A size's line is never wrapped. Whether its increase rows are equally far apart doesn't depend on
+  how many straight rows follow the last.
