@@ -64,9 +64,10 @@
   sizes is a mistake.
 - In the rule that no cell has both a line break and a comma, a line break is an LF or a CR, and a
   comma is only the plain one.
-- The gauge has the same limits as a measurement, and zeros at the end aren't decimal places. One
-  that isn't a plain number with at most four is reported as that, even if it's negative or too large
-  as well. A sleeve's stitches may be as many as a number can hold.
+- The gauge has the same limits as a measurement, and zeros at the end aren't decimal places. A
+  sleeve's stitches may be as many as a number can hold.
+- A measurement that isn't a plain number with at most four decimal places is reported as that, even
+  if it's negative or too large as well.
 - Spaces and tabs around a name are dropped. It's then a mistake for the first of these that applies,
   though a mistake in its row's measurements is reported before a repeat:
   - It's blank: it has only spaces, blank braille cells (U+2800) and invisible characters, even ones
